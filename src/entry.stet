@@ -1,0 +1,100 @@
+// One line of a register's journal, and how it's read: `TIME REGISTER NUMBER EVENT ...`.
+import time
+import ./money { Amount, Payment, Tender }
+
+pub type LineNumber = Int where it >= 0
+
+// Names one line among all of the store's journals, and is written as R1#17. A transaction goes by
+// the id of its first line.
+pub data LineId { register: Text, number: LineNumber }
+
+pub LineId is Ordered
+
+pub LineId is Shown {
+  fn text(self) -> Text { "{@register}#{@number}" }
+}
+
+// What a register's clock said, as in 2027-01-08T09:30:00. It sorts as text.
+pub type LocalTime = Text
+
+pub data Entry { id: LineId, time: LocalTime, event: Event }
+
+pub data Item { code: Text, price: Amount, description: Text }
+
+// A change to what's in a basket, or to what it costs.
+pub type Change = scan(Item) | void(code: Text, price: Amount) | tax(Amount)
+
+pub type Event =
+  | begin
+  | ring(Change)
+  | pay(Payment)
+  | give_change(Amount)
+  | end
+  | training  // Anything done in training mode. It holds nothing, so nothing of it can be counted.
+
+pub table BadLine | message: Str {
+  too_short       | "expected a time, a register, a line number and an event"
+  bad_time        | "expected a time such as 2027-01-08T09:30:00"
+  bad_register    | "expected a register's name, in letters and digits"
+  bad_number      | "expected a line number"
+  bad_event       | "the event is unknown, or has the wrong number of fields"
+  bad_code        | "expected a code in printable ASCII"
+  bad_amount      | "expected an amount from 0.00 to 9999999.99, with two decimal places"
+  bad_tender      | "expected cash, card, gift, check or other"
+}
+
+pub fn parse(line: Str) -> Entry {
+  words = line.words().list()
+  if words.size < 4 { fail BadLine.too_short }
+  time = parse_time(words[0])
+  Entry { id: parse_id(words[1], words[2]), time, event: parse_event(words[3..]) }
+}
+
+fn parse_event(words: [Str]) -> Event {
+  match words {
+    ["BEGIN"] => :begin
+    ["SCAN", code, price, ..] => :ring(:scan(Item {
+      code: parse_code(code),
+      price: parse_amount(price),
+      description: words[3..].join(" "),
+    }))
+    ["VOID", code, price] => :ring(:void(parse_code(code), parse_amount(price)))
+    ["TAX", amount] => :ring(:tax(parse_amount(amount)))
+    ["PAY", tender, amount] => :pay(parse_payment(tender, amount))
+    ["CHANGE", amount] => :give_change(parse_amount(amount))
+    ["END"] => :end
+    ["TRAINING", ..] => :training
+    else => fail BadLine.bad_event
+  }
+}
+
+fn parse_time(word: Str) -> LocalTime {
+  if word.size != 19 or word.get(10) != 'T' or time.parse("{word}Z") is none {
+    fail BadLine.bad_time
+  }
+
+  word
+}
+
+fn parse_id(register: Str, digits: Str) -> LineId {
+  if register.is_empty() or not register.bytes.all(byte => byte.is_letter() or byte.is_digit()) {
+    fail BadLine.bad_register
+  }
+
+  number = digits.parse_digits(10) else fail BadLine.bad_number
+  LineId { register, number: LineNumber.of(number) else fail BadLine.bad_number }
+}
+
+fn parse_code(word: Str) -> Text {
+  if not word.bytes.all(byte => byte is '!'..='~') { fail BadLine.bad_code }
+  word
+}
+
+fn parse_amount(word: Str) -> Amount { money.parse_amount(word) else fail BadLine.bad_amount }
+
+fn parse_payment(tender: Str, amount: Str) -> Payment {
+  Payment {
+    tender: Tender.from_name(tender) else fail BadLine.bad_tender,
+    amount: parse_amount(amount),
+  }
+}

@@ -1,0 +1,37 @@
+fn event_of(text: Str) -> Event { parse("2027-01-08T09:30:00 R1 17 {text}").event }
+
+test "a line has a time, a register, a number and an event" {
+  entry = parse("2027-01-08T09:30:00  R1\t017 BEGIN ")
+  expect entry.time == "2027-01-08T09:30:00"
+  expect "{entry.id}" == "R1#17"
+  expect entry.event == :begin
+}
+
+test "the events of a plain sale" {
+  expect event_of("SCAN 1001 4.99 Cough  drops")
+    == :ring(:scan(Item { code: "1001", price: 4.99, description: "Cough drops" }))
+  expect event_of("SCAN 1001 4.99")
+    == :ring(:scan(Item { code: "1001", price: 4.99, description: "" }))
+  expect event_of("VOID 1001 4.99") == :ring(:void("1001", 4.99))
+  expect event_of("TAX 0.40") == :ring(:tax(0.40))
+  expect event_of("PAY cash 10.00") == :pay(Payment { tender: :cash, amount: 10.00 })
+  expect event_of("CHANGE 4.61") == :give_change(4.61)
+  expect event_of("END") == :end
+}
+
+test "nothing is kept of a training line" {
+  expect event_of("TRAINING PAY cash 10.00") == :training
+}
+
+test "a bad line says what's wrong with it" {
+  expect parse("2027-01-08T09:30:00 R1 17") fails :too_short
+  expect parse("2027-02-30T09:30:00 R1 17 END") fails :bad_time
+  expect parse("2027-01-08T09:30 R1 17 END") fails :bad_time
+  expect parse("2027-01-08T09:30:00 R#1 17 END") fails :bad_register
+  expect parse("2027-01-08T09:30:00 R1 -17 END") fails :bad_number
+  expect parse("2027-01-08T09:30:00 R1 9223372036854775808 END") fails :bad_number
+  expect event_of(each("EN", "END 4.99", "SCAN 1001")) fails :bad_event
+  expect event_of("SCAN caf\u{e9} 4.99") fails :bad_code
+  expect event_of("PAY cash 10.0") fails :bad_amount
+  expect event_of("PAY CASH 10.00") fails :bad_tender
+}
