@@ -31,6 +31,7 @@ pub type Event =
   | give_change(Amount)
   | end
   | training  // Anything done in training mode. It holds nothing, so nothing of it can be counted.
+  | lost      // Stands in for one or more lines that are missing. No register writes it.
 
 pub table BadLine | message: Str {
   too_short       | "expected a time, a register, a line number and an event"
