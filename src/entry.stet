@@ -21,6 +21,11 @@ pub data Entry { id: LineId, time: LocalTime, event: Event }
 
 pub data Item { code: Text, price: Amount, description: Text }
 
+pub type DiscountKind = offer | coupon
+
+// `earned_by` has an item's code once for each unit. If it's empty, the whole basket earned it.
+pub data Discount { kind: DiscountKind, code: Text, amount: Amount, earned_by: List<Text> }
+
 // A change to what's in a basket, or to what it costs.
 pub type Change = scan(Item) | void(code: Text, price: Amount) | tax(Amount)
 

@@ -1,0 +1,51 @@
+import ./money { Amount }
+
+fn off(amount: Amount, earned_by: List<Text>) -> Discount {
+  Discount { kind: :offer, code: "DEAL", amount, earned_by }
+}
+
+fn nets(items: List<(Str, Amount)>, discounts: List<Discount>) -> List<Usd> {
+  scanned = items.map(((code, price)) => Item { code, price, description: "" })
+  price_items(scanned, discounts).map(priced => priced.net)
+}
+
+test "a discount is spread by price over just the items that earned it" {
+  expect nets([("A", 6.00), ("B", 9.00), ("C", 2.00)], [off(2.00, ["A", "C"])])
+    == [4.50, 9.00, 1.50]
+}
+
+test "odd cents go to the largest remainders, and then to the earlier items" {
+  expect nets([("A", 1.00), ("B", 1.00), ("C", 1.00)], [off(1.00, [])]) == [0.66, 0.67, 0.67]
+  expect nets([("A", 1.00), ("B", 2.00)], [off(0.01, [])]) == [1.00, 1.99]
+}
+
+test "a third unit gets nothing from an offer on two" {
+  expect nets([("A", 3.00), ("A", 3.00), ("A", 3.00)], [off(1.00, ["A", "A"])])
+    == [2.50, 2.50, 3.00]
+}
+
+test "two coupons for two units go on one each" {
+  expect nets([("A", 3.00), ("A", 3.00)], [off(2.00, ["A"]), off(2.00, ["A"])]) == [1.00, 1.00]
+}
+
+test "a free item stays free beside wider discounts" {
+  discounts: List<Discount> = [off(1.00, []), off(1.00, ["A", "B"]), off(2.00, ["A"])]
+  expect nets([("A", 2.00), ("B", 5.00), ("C", 4.00)], discounts) == [0.00, 3.50, 3.50]
+}
+
+test "a discount falls on those of its items that are left, and lapses if none is" {
+  expect nets([("A", 3.00), ("C", 3.00)], [off(1.00, ["A", "B"])]) == [2.00, 3.00]
+  expect nets([("C", 3.00)], [off(1.00, ["A", "B"])]) == [3.00]
+  expect nets([], [off(1.00, [])]) == []
+}
+
+test "a discount can't be worth more than its items" {
+  expect nets([("A", 1.50), ("B", 9.00)], [off(1.51, ["A"])]) fails TooLarge { code: "DEAL" }
+  expect nets([("A", 0.00)], [off(0.01, ["A"])]) fails TooLarge { .. }
+  expect nets([("A", 0.00)], [off(0.00, ["A"])]) == [0.00]
+}
+
+test "the largest amounts are spread exactly" {
+  expect nets([("A", 9_999_999.99), ("B", 9_999_999.99)], [off(9_999_999.99, [])])
+    == [4_999_999.99, 5_000_000.00]
+}
