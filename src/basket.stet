@@ -1,8 +1,12 @@
-// What's in a basket, as scans and voids change it.
-import ./entry { Change, Item }
+// What's in a basket, as scans, voids, offers and coupons change it.
+import ./entry { Change, Discount, Item }
 import ./money { Amount }
 
-pub type Basket { pub readonly items: List<Item> = [], pub readonly tax: Amount = 0 }
+pub type Basket {
+  pub readonly items: List<Item> = [],
+  pub readonly discounts: List<Discount> = [],
+  pub readonly tax: Amount = 0,
+}
 
 pub fn Basket.new() -> Basket { Basket {} }
 
@@ -23,6 +27,19 @@ pub fn Basket.apply(edit self, change: Change) -> Bool {
       at = @items.find_last_where(item => item.code == code and item.price == price)
         else return false
       _ = @items.remove(at)
+    }
+    :discount(discount) => {
+      // Coupons add up, but a register writes an offer again each time that it reprices it.
+      if discount.kind == :offer {
+        @discounts.retain(each => each.kind != :offer or each.code != discount.code)
+      }
+
+      @discounts.push(discount)
+    }
+    :void_coupon(code) => {
+      at = @discounts.find_last_where(each => each.kind == :coupon and each.code == code)
+        else return false
+      _ = @discounts.remove(at)
     }
     :tax(amount) => @tax = amount
   }

@@ -2,6 +2,10 @@ fn scan(code: Str, price: Amount, description: Str = "") -> Change {
   :scan(Item { code, price, description })
 }
 
+fn discount(kind: entry.DiscountKind, code: Str, amount: Amount) -> Change {
+  :discount(Discount { kind, code, amount, earned_by: [] })
+}
+
 fn basket_of(changes: [Change]) -> Basket {
   var basket = Basket()
   for change in changes { _ = basket.apply(change) }
@@ -27,3 +31,24 @@ test "a void doesn't cancel a later item, or one that's already void" {
 }
 
 test "the latest tax stands" { expect basket_of([:tax(0.40), :tax(0.25)]).tax == 0.25 }
+
+test "a repriced offer replaces the earlier price of that offer alone" {
+  basket = basket_of([
+    discount(:offer, "X", 1.00),
+    discount(:offer, "Y", 2.00),
+    discount(:coupon, "X", 3.00),
+    discount(:offer, "X", 4.00),
+  ])
+  expect basket.discounts.map(each => each.amount) == [2.00, 3.00, 4.00]
+}
+
+test "coupons add up, and a void takes back the latest one with its code" {
+  var basket = basket_of([
+    discount(:coupon, "X", 1.00),
+    discount(:coupon, "X", 2.00),
+    discount(:offer, "X", 3.00),
+    :void_coupon("X"),
+  ])
+  expect not basket.apply(:void_coupon("Y"))
+  expect basket.discounts.map(each => each.amount) == [1.00, 3.00]
+}

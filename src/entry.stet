@@ -27,7 +27,12 @@ pub type DiscountKind = offer | coupon
 pub data Discount { kind: DiscountKind, code: Text, amount: Amount, earned_by: List<Text> }
 
 // A change to what's in a basket, or to what it costs.
-pub type Change = scan(Item) | void(code: Text, price: Amount) | tax(Amount)
+pub type Change =
+  | scan(Item)
+  | void(code: Text, price: Amount)
+  | discount(Discount)
+  | void_coupon(code: Text)
+  | tax(Amount)
 
 pub type Event =
   | begin
@@ -65,6 +70,9 @@ fn parse_event(words: [Str]) -> Event {
       description: words[3..].join(" "),
     }))
     ["VOID", code, price] => :ring(:void(parse_code(code), parse_amount(price)))
+    ["OFFER", code, amount, ..] => parse_discount(:offer, code, amount, words[3..])
+    ["COUPON", code, amount, ..] => parse_discount(:coupon, code, amount, words[3..])
+    ["VOIDCOUPON", code] => :ring(:void_coupon(parse_code(code)))
     ["TAX", amount] => :ring(:tax(parse_amount(amount)))
     ["PAY", tender, amount] => :pay(parse_payment(tender, amount))
     ["CHANGE", amount] => :give_change(parse_amount(amount))
@@ -72,6 +80,15 @@ fn parse_event(words: [Str]) -> Event {
     ["TRAINING", ..] => :training
     else => fail BadLine.bad_event
   }
+}
+
+fn parse_discount(kind: DiscountKind, code: Str, amount: Str, item_codes: [Str]) -> Event {
+  :ring(:discount(Discount {
+    kind,
+    code: parse_code(code),
+    amount: parse_amount(amount),
+    earned_by: item_codes.map(word => parse_code(word)),
+  }))
 }
 
 fn parse_time(word: Str) -> LocalTime {

@@ -19,6 +19,19 @@ test "the events of a plain sale" {
   expect event_of("END") == :end
 }
 
+test "offers and coupons" {
+  expect event_of("OFFER 2FOR5 1.98 A A") == :ring(:discount(Discount {
+    kind: :offer,
+    code: "2FOR5",
+    amount: 1.98,
+    earned_by: ["A", "A"],
+  }))
+
+  expect event_of("COUPON C7 5.00")
+    == :ring(:discount(Discount { kind: :coupon, code: "C7", amount: 5.00, earned_by: [] }))
+  expect event_of("VOIDCOUPON C7") == :ring(:void_coupon("C7"))
+}
+
 test "nothing is kept of a training line" {
   expect event_of("TRAINING PAY cash 10.00") == :training
 }

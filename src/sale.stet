@@ -1,6 +1,7 @@
 // A completed sale. Only this module can make one, so every sale balances.
 import ./basket { Basket }
-import ./entry { Item, LineId, LocalTime }
+import ./discounts { PricedItem }
+import ./entry { LineId, LocalTime }
 import ./money { Payment, Usd }
 
 // The transaction that finished a sale, and when it did.
@@ -14,20 +15,32 @@ pub data Tendered { payments: List<PaymentAt> = [], change: Usd = 0 }
 pub type Sale {
   pub readonly receipt: Receipt,
   pub readonly register: Text,
-  pub readonly items: List<Item>,
+  pub readonly items: List<PricedItem>,
   pub readonly tax: Usd,
   pub readonly total: Usd,
   pub readonly tendered: Tendered,
 }
-  claim @total == @items.sum(item => item.price) + @tax
+  claim @total == @items.sum(priced => priced.net) + @tax
   claim @total == @tendered.payments.sum(each => each.payment.amount) - @tendered.change
 
 // Why a basket can't be a sale.
-pub type Refusal = no_items | unbalanced(total: Usd, paid: Usd)
+pub type Refusal = no_items | discount_too_large(code: Text) | unbalanced(total: Usd, paid: Usd)
 
 pub fn Sale.of(take receipt: Receipt, basket: Basket, take tendered: Tendered) -> Sale {
+  claim if succeeds {
+    result.items.map(priced => priced.item) == basket.items and result.tendered == old tendered
+  }
+
+  claim if succeeds and result.tendered.payments.last() is some(last) {
+    result.register == last.register
+  }
+
   if basket.items.is_empty() { fail Refusal.no_items }
-  total = basket.items.sum(item => item.price) + basket.tax
+  items = discounts.price_items(basket.items, basket.discounts) catch e {
+    fail Refusal.discount_too_large(e.code)
+  }
+
+  total = items.sum(priced => priced.net) + basket.tax
   paid = tendered.payments.sum(each => each.payment.amount) - tendered.change
   if total != paid { fail Refusal.unbalanced(total, paid) }
 
@@ -37,5 +50,5 @@ pub fn Sale.of(take receipt: Receipt, basket: Basket, take tendered: Tendered) -
     copy receipt.id.register
   }
 
-  Sale { receipt, register, items: basket.items, tax: basket.tax, total, tendered }
+  Sale { receipt, register, items, tax: basket.tax, total, tendered }
 }
