@@ -1,16 +1,27 @@
 // What a person should know about the journals, besides the sales and the drawers.
 import ./entry { LineId }
+import ./money { Usd }
+import ./sale { Refusal }
 
 // A problem needs looking into. A note is part of an ordinary day.
 pub type Severity = note | problem
 
-pub type Issue = lines_missing(count: Int) | copies_differ
+pub type Issue =
+  | lines_missing(count: Int)
+  | copies_differ
+  | unmatched_void
+  | unfinished
+  | incomplete
+  | refused(Refusal)
+  | unexplained_money(Usd)  // What a basket took and didn't hand back, less what it sold.
 
 pub data Finding { line: LineId, issue: Issue }
 
 pub fn Issue.severity(self) -> Severity {
   match self {
-    :lines_missing(_) | :copies_differ => :problem
+    :unfinished | :refused(:no_items) => :note
+    :lines_missing(_) | :copies_differ | :incomplete => :problem
+    :unmatched_void | :refused(_) | :unexplained_money(_) => :problem
   }
 }
 
@@ -18,5 +29,13 @@ pub fn Issue.message(self) -> Text {
   match self {
     :lines_missing(count) => "{count.with_noun("line is", "lines are")} missing or unreadable here"
     :copies_differ => "different lines have this number, so none of them was used"
+    :unmatched_void => "this void matches nothing earlier in its basket"
+    :unfinished => "no sale: the basket was never finished"
+    :incomplete => "no sale: some of the basket's lines are missing"
+    :refused(:no_items) => "no sale: the basket is empty"
+    :refused(:discount_too_large(code)) => "no sale: discount {code} is worth more than its items"
+    :refused(:unbalanced(total, paid)) => "no sale: it comes to {total}, but {paid} was paid"
+    :unexplained_money(amount) if amount < 0 => "{-amount} too much was handed back"
+    :unexplained_money(amount) => "{amount} was taken that belongs to no sale"
   }
 }

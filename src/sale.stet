@@ -5,7 +5,9 @@ import ./entry { LineId, LocalTime }
 import ./money { Payment, Usd }
 
 // The transaction that finished a sale, and when it did.
-pub data Receipt { id: LineId, time: LocalTime }
+pub data Receipt { time: LocalTime, id: LineId }
+
+pub Receipt is Ordered
 
 pub data PaymentAt { register: Text, payment: Payment }
 

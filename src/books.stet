@@ -1,0 +1,31 @@
+// All that's rebuilt from a store's journals.
+import ./findings { Finding }
+import ./journals { Collector, UnreadableLine }
+import ./sale { Sale }
+import ./settle
+import ./transactions
+
+pub data Books {
+  sales: List<Sale>,        // in order of time
+  findings: List<Finding>,  // in order of register and line
+  unreadable: List<UnreadableLine>,
+}
+
+pub fn rebuild(take collector: Collector) -> Books {
+  var findings = List<Finding>()
+  unreadable = copy collector.unreadable
+  all_journals = collector.into_journals(edit findings)
+
+  var sales = List<Sale>()
+  for transaction in all_journals.flat_map(journal => transactions.cut(journal)) {
+    if settle.settle(transaction, edit findings) is some(sold) { sales.push(sold) }
+  }
+
+  sales.sort_by(sold => sold.receipt)
+  findings.sort_by(finding => finding.line)
+  Books { sales, findings, unreadable }
+}
+
+pub fn Books.has_problems(self) -> Bool {
+  not @unreadable.is_empty() or @findings.any(finding => finding.issue.severity() == :problem)
+}

@@ -1,0 +1,76 @@
+// Cuts a register's journal into transactions. A transaction is all that one register did with one
+// basket at one go.
+import ./entry { Change, Entry, LineId, LocalTime }
+import ./journals { Journal }
+import ./money { Payment, Usd }
+
+pub type Start =
+  | fresh
+  | unknown  // Its first line is missing.
+
+pub type Ending =
+  | finished
+  | unfinished  // The journal ends, or goes on to another basket, without closing this one.
+
+pub data Step { line: LineId, change: Change }
+
+pub data Transaction {
+  id: LineId,
+  start: Start,
+  last_time: LocalTime,
+  steps: List<Step> = [],
+  payments: List<Payment> = [],
+  change_given: Usd = 0,
+  ending: Ending = :unfinished,
+  has_lost_lines: Bool = false,
+}
+
+pub fn Transaction.money_kept(self) -> Usd {
+  @payments.sum(payment => Usd(payment.amount)) - @change_given
+}
+
+pub fn cut(journal: Journal) -> List<Transaction> {
+  var cutter = Cutter {}
+  for each in journal.entries { cutter.follow(each) }
+  cutter.close(:unfinished)
+  cutter.closed
+}
+
+type Cutter { open: Transaction? = none, closed: List<Transaction> = [] }
+
+fn Cutter.follow(edit self, line: Entry) {
+  claim if line.event is :training { self == old self }
+
+  match line.event {
+    :begin => @start(line, :fresh)
+    :ring(change) => @current(line).steps.push(Step { line: line.id, change })
+    :pay(payment) => @current(line).payments.push(payment)
+    :give_change(amount) => @current(line).change_given += amount
+    :end => @close_at(line, :finished)
+    :lost => if edit @open is some(open) { open.has_lost_lines = true }
+    :training => {}
+  }
+}
+
+fn Cutter.start(edit self, line: Entry, take start: Start) {
+  @close(:unfinished)
+  @open = Transaction { id: line.id, start, last_time: line.time }
+}
+
+// Returns the transaction that this line belongs to, and opens one if there's none, so that no
+// payment is overlooked.
+fn Cutter.current(edit self, line: Entry) -> edit Transaction {
+  if @open is none { @start(line, :unknown) }
+  edit open = @open else panic("a transaction was just opened")
+  open.last_time = line.time
+  open
+}
+
+fn Cutter.close_at(edit self, line: Entry, ending: Ending) {
+  _ = @current(line)
+  @close(ending)
+}
+
+fn Cutter.close(edit self, ending: Ending) {
+  if @open.take() is some(open) { @closed.push(Transaction { ..open, ending }) }
+}
