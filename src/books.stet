@@ -1,6 +1,7 @@
 // All that's rebuilt from a store's journals.
 import ./findings { Finding }
 import ./journals { Collector, UnreadableLine }
+import ./money { Usd }
 import ./sale { Sale }
 import ./settle
 import ./transactions
@@ -29,3 +30,5 @@ pub fn rebuild(take collector: Collector) -> Books {
 pub fn Books.has_problems(self) -> Bool {
   not @unreadable.is_empty() or @findings.any(finding => finding.issue.severity() == :problem)
 }
+
+pub fn Books.sales_total(self) -> Usd { @sales.sum(sold => sold.total) }

@@ -1,0 +1,54 @@
+// The books, written for a person to read.
+import printf
+import ./books { Books }
+import ./discounts { PricedItem }
+import ./money { Usd }
+import ./sale { Sale }
+
+pub fn write(books: Books) -> Text {
+  var out = ""
+  for sold in books.sales { out.add(sale_text(sold)) }
+  out.add("{books.sales.size.with_noun("sale", "sales")}, {books.sales_total()} in all\n")
+
+  findings = findings_text(books)
+  if not findings.is_empty() { out.add("\n{findings}") }
+  out
+}
+
+fn sale_text(sold: Sale) -> Text {
+  var out = "Sale {sold.receipt.id} at {sold.register}, {sold.receipt.time}\n"
+  for priced in sold.items { out.add(row(priced.net, item_label(priced))) }
+  if sold.tax != 0 { out.add(row(sold.tax, "tax")) }
+  out.add(row(sold.total, "total"))
+  for each in sold.tendered.payments {
+    elsewhere = if each.register == sold.register { "" } else { " at {each.register}" }
+    out.add(row(each.payment.amount, "paid by {each.payment.tender}{elsewhere}"))
+  }
+
+  if sold.tendered.change != 0 { out.add(row(sold.tendered.change, "change")) }
+  out + "\n"
+}
+
+fn item_label(priced: PricedItem) -> Text {
+  item = priced.item
+  name = printf.replace_control_chars("{item.code} {item.description}".trim_end())
+  if priced.shares.is_empty() { return name }
+  shares = priced.shares.map(share => " - {share.amount} {share.kind} {share.code}")
+  "{name} ({item.price}{shares.join("")})"
+}
+
+fn findings_text(books: Books) -> Text {
+  var out = ""
+  for line in books.unreadable {
+    file = printf.replace_control_chars(line.file)
+    out.add("problem: {file}:{line.line_number}: {line.reason.message}\n")
+  }
+
+  for finding in books.findings {
+    out.add("{finding.issue.severity()}: {finding.line}: {finding.issue.message()}\n")
+  }
+
+  out
+}
+
+fn row(amount: Usd, label: Str) -> Text { "{amount.text().pad_start(10)}  {label}\n" }
