@@ -1,5 +1,6 @@
 // All that's rebuilt from a store's journals.
 import ./findings { Finding }
+import ./histories
 import ./journals { Collector, UnreadableLine }
 import ./money { Usd }
 import ./sale { Sale }
@@ -18,12 +19,13 @@ pub fn rebuild(take collector: Collector) -> Books {
   all_journals = collector.into_journals(edit findings)
 
   var sales = List<Sale>()
-  for transaction in all_journals.flat_map(journal => transactions.cut(journal)) {
-    if settle.settle(transaction, edit findings) is some(sold) { sales.push(sold) }
+  for history in histories.link(all_journals.flat_map(journal => transactions.cut(journal))) {
+    if settle.settle(history, edit findings) is some(sold) { sales.push(sold) }
   }
 
   sales.sort_by(sold => sold.receipt)
   findings.sort_by(finding => finding.line)
+  findings.dedup()  // A basket that was resumed twice has its first part replayed twice.
   Books { sales, findings, unreadable }
 }
 

@@ -63,3 +63,65 @@ test "a basket whose items were all voided is no sale, and no problem" {
   expect outcome(text) == ["R1#1 refused(no_items)"]
   expect not books_of(text).has_problems()
 }
+
+const suspended = "BEGIN; SCAN A 3.00; SUSPEND"
+
+test "a resumed basket counts once, where it was paid for, even if that clock is behind" {
+  expect outcome(
+    journal("R1", suspended) + journal("R2", "RESUME R1#1; PAY card 3.00; END", hour: each(8, 10))
+  ) == ["R2#1 sold 3.00 at R2"]
+}
+
+test "voids and repricing reach back to earlier registers" {
+  expect outcome(
+    journal(
+      "R1",
+      "BEGIN; SCAN A 3.00; SCAN A 3.00; OFFER X 1.00 A A; SUSPEND; RESUME R2#1;"
+        + "OFFER X 0.00; PAY card 4.00; END",
+    ) + journal("R2", "RESUME R1#1; VOID A 3.00; SCAN B 1.00; SUSPEND")
+  ) == ["R1#6 sold 4.00 at R1"]
+}
+
+test "a basket that was paid for before it was suspended counts where it was paid for" {
+  expect outcome(
+    journal("R1", "BEGIN; SCAN A 3.00; PAY card 3.00; SUSPEND") + journal("R2", "RESUME R1#1; END")
+  ) == ["R2#1 sold 3.00 at R1"]
+}
+
+test "a basket that's paid for at two registers counts at the first" {
+  resumed = "RESUME R1#1; PAY card 3.00; END"
+  expect outcome(
+    journal("R1", "BEGIN; SCAN A 3.00; VOID B 1.00; SUSPEND")
+      + journal("R2", resumed, hour: 11)
+      + journal("R3", resumed, hour: 10)
+  )
+    == [
+      "R3#1 sold 3.00 at R3",
+      "R1#1 unexplained_money(3.00)",
+      "R1#3 unmatched_void",
+      "R2#1 already_sold(R3#1)",
+    ]
+}
+
+test "a basket that nobody resumes, except in training, is no sale" {
+  expect at_r1("{suspended}; TRAINING RESUME R1#1; TRAINING PAY cash 3.00; TRAINING END")
+    == ["R1#1 never_resumed"]
+}
+
+test "only a real, suspended basket can be resumed" {
+  resumed = journal("R2", "RESUME R1#1; SCAN B 1.00; PAY card 1.00; END")
+  refused: List<Text> = ["R2#1 nothing_to_resume(R1#1)", "R2#1 unexplained_money(1.00)"]
+  expect outcome(resumed) == refused
+  expect outcome(journal("R1", "TRAINING BEGIN; TRAINING SUSPEND") + resumed) == refused
+  expect outcome(journal("R1", card_sale) + resumed) == ["R1#1 sold 3.00 at R1"] + refused
+}
+
+test "lines that are missing before a suspension spoil the sale" {
+  expect at_r1("BEGIN; ?; SCAN A 3.00; SUSPEND; RESUME R1#1; PAY card 3.00; END")
+    == ["R1#1 unexplained_money(3.00)", "R1#2 lines_missing(1)", "R1#5 incomplete"]
+}
+
+test "baskets that resume each other in a circle are reported" {
+  expect at_r1("RESUME R1#4; PAY cash 1.00; SUSPEND; RESUME R1#1; SUSPEND")
+    == ["R1#1 unexplained_money(1.00)", "R1#4 nothing_to_resume(R1#4)"]
+}

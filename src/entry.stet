@@ -36,10 +36,12 @@ pub type Change =
 
 pub type Event =
   | begin
+  | resume(LineId)
   | ring(Change)
   | pay(Payment)
   | give_change(Amount)
   | end
+  | suspend
   | training  // Anything done in training mode. It holds nothing, so nothing of it can be counted.
   | lost      // Stands in for one or more lines that are missing. No register writes it.
 
@@ -48,6 +50,7 @@ pub table BadLine | message: Str {
   bad_time        | "expected a time such as 2027-01-08T09:30:00"
   bad_register    | "expected a register's name, in letters and digits"
   bad_number      | "expected a line number"
+  bad_reference   | "expected a transaction such as R1#17"
   bad_event       | "the event is unknown, or has the wrong number of fields"
   bad_code        | "expected a code in printable ASCII"
   bad_amount      | "expected an amount from 0.00 to 9999999.99, with two decimal places"
@@ -64,6 +67,7 @@ pub fn parse(line: Str) -> Entry {
 fn parse_event(words: [Str]) -> Event {
   match words {
     ["BEGIN"] => :begin
+    ["RESUME", id] => :resume(parse_reference(id))
     ["SCAN", code, price, ..] => :ring(:scan(Item {
       code: parse_code(code),
       price: parse_amount(price),
@@ -77,6 +81,7 @@ fn parse_event(words: [Str]) -> Event {
     ["PAY", tender, amount] => :pay(parse_payment(tender, amount))
     ["CHANGE", amount] => :give_change(parse_amount(amount))
     ["END"] => :end
+    ["SUSPEND"] => :suspend
     ["TRAINING", ..] => :training
     else => fail BadLine.bad_event
   }
@@ -106,6 +111,11 @@ fn parse_id(register: Str, digits: Str) -> LineId {
 
   number = digits.parse_digits(10) else fail BadLine.bad_number
   LineId { register, number: LineNumber.of(number) else fail BadLine.bad_number }
+}
+
+fn parse_reference(word: Str) -> LineId {
+  (register, some(digits)) = word.cut('#') else fail BadLine.bad_reference
+  parse_id(register, digits) catch _ { fail BadLine.bad_reference }
 }
 
 fn parse_code(word: Str) -> Text {

@@ -32,6 +32,12 @@ test "offers and coupons" {
   expect event_of("VOIDCOUPON C7") == :ring(:void_coupon("C7"))
 }
 
+test "suspending and resuming" {
+  expect event_of("SUSPEND") == :suspend
+  expect event_of("RESUME R2#05") == :resume(LineId { register: "R2", number: 5 })
+  expect event_of(each("RESUME R2", "RESUME R2#", "RESUME #5")) fails :bad_reference
+}
+
 test "nothing is kept of a training line" {
   expect event_of("TRAINING PAY cash 10.00") == :training
 }

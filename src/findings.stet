@@ -12,6 +12,9 @@ pub type Issue =
   | unmatched_void
   | unfinished
   | incomplete
+  | never_resumed
+  | nothing_to_resume(LineId)
+  | already_sold(receipt: LineId)
   | refused(Refusal)
   | unexplained_money(Usd)  // What a basket took and didn't hand back, less what it sold.
 
@@ -19,9 +22,9 @@ pub data Finding { line: LineId, issue: Issue }
 
 pub fn Issue.severity(self) -> Severity {
   match self {
-    :unfinished | :refused(:no_items) => :note
-    :lines_missing(_) | :copies_differ | :incomplete => :problem
-    :unmatched_void | :refused(_) | :unexplained_money(_) => :problem
+    :unfinished | :never_resumed | :refused(:no_items) => :note
+    :lines_missing(_) | :copies_differ | :incomplete | :nothing_to_resume(_) => :problem
+    :unmatched_void | :refused(_) | :already_sold(_) | :unexplained_money(_) => :problem
   }
 }
 
@@ -32,6 +35,9 @@ pub fn Issue.message(self) -> Text {
     :unmatched_void => "this void matches nothing earlier in its basket"
     :unfinished => "no sale: the basket was never finished"
     :incomplete => "no sale: some of the basket's lines are missing"
+    :never_resumed => "no sale: the basket was suspended and never resumed"
+    :nothing_to_resume(id) => "no sale: RESUME {id} doesn't lead back to the basket's start"
+    :already_sold(receipt) => "no sale: the basket is already counted, as {receipt}"
     :refused(:no_items) => "no sale: the basket is empty"
     :refused(:discount_too_large(code)) => "no sale: discount {code} is worth more than its items"
     :refused(:unbalanced(total, paid)) => "no sale: it comes to {total}, but {paid} was paid"

@@ -1,45 +1,82 @@
 // Decides whether a basket was sold, and accounts for its money.
 import ./basket { Basket }
 import ./findings { Finding, Issue }
+import ./histories { History }
 import ./sale { PaymentAt, Receipt, Sale, Tendered }
 import ./transactions { Transaction }
 
-pub fn settle(transaction: Transaction, edit findings: List<Finding>) -> Sale? {
-  sold = replay(transaction, edit findings) catch issue {
-    findings.push(Finding { line: transaction.id, issue })
-    none
+// A basket makes one sale at most, however many times it was resumed and paid for.
+pub fn settle(history: History, edit findings: List<Finding>) -> Sale? {
+  var sold: Sale? = none
+  for end in history.ends().sorted_by(at => receipt_of(history.transaction(at))) {
+    line = history.transaction(end).id
+    candidate = replay(history, end, edit findings) catch issue {
+      findings.push(Finding { line, issue })
+      continue
+    }
+
+    if sold is some(first) {
+      findings.push(Finding { line, issue: :already_sold(first.receipt.id) })
+    } else {
+      sold = candidate
+    }
   }
 
-  unexplained = transaction.money_kept() - (sold?.total else 0)
+  unexplained = history.money_kept() - (sold?.total else 0)
   if unexplained != 0 {
-    findings.push(Finding { line: transaction.id, issue: :unexplained_money(unexplained) })
+    findings.push(Finding {
+      line: history.transaction(0).id,
+      issue: :unexplained_money(unexplained),
+    })
   }
 
   sold
 }
 
-// Fails with the reason if there's no sale.
-fn replay(transaction: Transaction, edit findings: List<Finding>) -> Sale {
-  if transaction.ending is :unfinished { fail Issue.unfinished }
+// Rings up the basket from its first transaction to `end`. Fails with the reason if that's no sale.
+fn replay(history: History, end: Size, edit findings: List<Finding>) -> Sale {
+  last = history.transaction(end)
+  if start_issue(history.transaction(0)) is some(issue) { fail issue }
+  if ending_issue(last) is some(issue) { fail issue }
 
-  // Even if what's left balances, the missing lines could have held more items, or a cancellation.
-  if transaction.start is :unknown or transaction.has_lost_lines { fail Issue.incomplete }
+  var contents = Basket(), tendered = Tendered {}
+  for at in history.path_to(end) {
+    transaction = history.transaction(at)
 
-  var contents = Basket()
-  for step in transaction.steps {
-    if not contents.apply(step.change) {
-      findings.push(Finding { line: step.line, issue: :unmatched_void })
+    // Even if what's left balances, the missing lines could have held more items, or a
+    // cancellation.
+    if transaction.has_lost_lines { fail Issue.incomplete }
+
+    for step in transaction.steps {
+      if not contents.apply(step.change) {
+        findings.push(Finding { line: step.line, issue: :unmatched_void })
+      }
     }
+
+    for payment in transaction.payments {
+      tendered.payments.push(PaymentAt { register: transaction.id.register, payment })
+    }
+
+    tendered.change += transaction.change_given
   }
 
-  tendered = Tendered {
-    payments: transaction.payments.map(payment => PaymentAt {
-      register: transaction.id.register,
-      payment,
-    }),
-    change: transaction.change_given,
-  }
-
-  receipt = Receipt { id: transaction.id, time: transaction.last_time }
-  Sale.of(receipt, contents, tendered) catch refusal { fail Issue.refused(refusal) }
+  Sale.of(receipt_of(last), contents, tendered) catch refusal { fail Issue.refused(refusal) }
 }
+
+fn start_issue(first: Transaction) -> Issue? {
+  match first.start {
+    :fresh => none
+    :resumes(id) => :nothing_to_resume(id)
+    :unknown => :incomplete
+  }
+}
+
+fn ending_issue(last: Transaction) -> Issue? {
+  match last.ending {
+    :finished => none
+    :suspended => :never_resumed
+    :unfinished => :unfinished
+  }
+}
+
+fn receipt_of(last: Transaction) -> Receipt { Receipt { time: last.last_time, id: last.id } }

@@ -6,11 +6,15 @@ import ./money { Payment, Usd }
 
 pub type Start =
   | fresh
+  | resumes(LineId)
   | unknown  // Its first line is missing.
 
 pub type Ending =
   | finished
+  | suspended
   | unfinished  // The journal ends, or goes on to another basket, without closing this one.
+
+pub fn Ending.is_resumable(self) -> Bool { self is :suspended }
 
 pub data Step { line: LineId, change: Change }
 
@@ -43,10 +47,12 @@ fn Cutter.follow(edit self, line: Entry) {
 
   match line.event {
     :begin => @start(line, :fresh)
+    :resume(id) => @start(line, :resumes(id))
     :ring(change) => @current(line).steps.push(Step { line: line.id, change })
     :pay(payment) => @current(line).payments.push(payment)
     :give_change(amount) => @current(line).change_given += amount
     :end => @close_at(line, :finished)
+    :suspend => @close_at(line, :suspended)
     :lost => if edit @open is some(open) { open.has_lost_lines = true }
     :training => {}
   }
