@@ -125,3 +125,35 @@ test "baskets that resume each other in a circle are reported" {
   expect at_r1("RESUME R1#4; PAY cash 1.00; SUSPEND; RESUME R1#1; SUSPEND")
     == ["R1#1 unexplained_money(1.00)", "R1#4 nothing_to_resume(R1#4)"]
 }
+
+test "a basket that a restart cuts off is a sale only if it was paid for exactly" {
+  expect at_r1("BEGIN; SCAN A 3.00; RESTART; {card_sale}")
+    == ["R1#4 sold 3.00 at R1", "R1#1 cut_off"]
+  expect at_r1("BEGIN; SCAN A 3.00; PAY cash 5.00; CHANGE 2.00; RESTART")
+    == ["R1#1 sold 3.00 at R1", "R1#1 recovered"]
+  expect at_r1("BEGIN; SCAN A 3.00; PAY cash 1.00; RESTART")
+    == ["R1#1 refused(unbalanced(3.00, 1.00))", "R1#1 unexplained_money(1.00)"]
+}
+
+test "a line that was lost in the restart rules out the sale" {
+  expect at_r1("BEGIN; SCAN A 3.00; PAY card 3.00; ?; RESTART")
+    == ["R1#1 incomplete", "R1#1 unexplained_money(3.00)", "R1#4 lines_missing(1)"]
+}
+
+test "a basket can be resumed after a restart" {
+  expect at_r1("BEGIN; SCAN A 3.00; PAY card 3.00; RESTART; RESUME R1#1; END")
+    == ["R1#5 sold 3.00 at R1"]
+  expect at_r1("{suspended}; RESUME R1#1; SCAN B 1.00; RESTART; RESUME R1#1; PAY card 3.00; END")
+    == ["R1#7 sold 3.00 at R1", "R1#4 cut_off"]
+}
+
+test "a basket that's paid for again after a restart counts where it was finished" {
+  expect outcome(
+    journal("R1", "{suspended}; RESUME R1#1; PAY card 3.00; RESTART")
+      + journal("R2", "RESUME R1#1; PAY card 3.00; END", hour: 10)
+  ) == ["R2#1 sold 3.00 at R2", "R1#1 unexplained_money(3.00)", "R1#4 already_sold(R2#1)"]
+}
+
+test "a restart between baskets changes nothing" {
+  expect at_r1("{card_sale}; RESTART") == ["R1#1 sold 3.00 at R1"]
+}

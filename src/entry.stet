@@ -42,6 +42,7 @@ pub type Event =
   | give_change(Amount)
   | end
   | suspend
+  | restart
   | training  // Anything done in training mode. It holds nothing, so nothing of it can be counted.
   | lost      // Stands in for one or more lines that are missing. No register writes it.
 
@@ -82,6 +83,7 @@ fn parse_event(words: [Str]) -> Event {
     ["CHANGE", amount] => :give_change(parse_amount(amount))
     ["END"] => :end
     ["SUSPEND"] => :suspend
+    ["RESTART"] => :restart
     ["TRAINING", ..] => :training
     else => fail BadLine.bad_event
   }

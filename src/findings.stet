@@ -12,6 +12,8 @@ pub type Issue =
   | unmatched_void
   | unfinished
   | incomplete
+  | cut_off
+  | recovered
   | never_resumed
   | nothing_to_resume(LineId)
   | already_sold(receipt: LineId)
@@ -22,7 +24,7 @@ pub data Finding { line: LineId, issue: Issue }
 
 pub fn Issue.severity(self) -> Severity {
   match self {
-    :unfinished | :never_resumed | :refused(:no_items) => :note
+    :unfinished | :cut_off | :recovered | :never_resumed | :refused(:no_items) => :note
     :lines_missing(_) | :copies_differ | :incomplete | :nothing_to_resume(_) => :problem
     :unmatched_void | :refused(_) | :already_sold(_) | :unexplained_money(_) => :problem
   }
@@ -35,6 +37,8 @@ pub fn Issue.message(self) -> Text {
     :unmatched_void => "this void matches nothing earlier in its basket"
     :unfinished => "no sale: the basket was never finished"
     :incomplete => "no sale: some of the basket's lines are missing"
+    :cut_off => "no sale: a restart cut the basket off"
+    :recovered => "counted as a sale: a restart cut the basket off after it was paid in full"
     :never_resumed => "no sale: the basket was suspended and never resumed"
     :nothing_to_resume(id) => "no sale: RESUME {id} doesn't lead back to the basket's start"
     :already_sold(receipt) => "no sale: the basket is already counted, as {receipt}"

@@ -8,8 +8,9 @@ import ./transactions { Transaction }
 // A basket makes one sale at most, however many times it was resumed and paid for.
 pub fn settle(history: History, edit findings: List<Finding>) -> Sale? {
   var sold: Sale? = none
-  for end in history.ends().sorted_by(at => receipt_of(history.transaction(at))) {
-    line = history.transaction(end).id
+  for end in history.ends().sorted_by(at => precedence(history.transaction(at))) {
+    last = history.transaction(end)
+    line = last.id
     candidate = replay(history, end, edit findings) catch issue {
       findings.push(Finding { line, issue })
       continue
@@ -19,6 +20,7 @@ pub fn settle(history: History, edit findings: List<Finding>) -> Sale? {
       findings.push(Finding { line, issue: :already_sold(first.receipt.id) })
     } else {
       sold = candidate
+      if last.ending is :restarted { findings.push(Finding { line, issue: :recovered }) }
     }
   }
 
@@ -31,6 +33,11 @@ pub fn settle(history: History, edit findings: List<Finding>) -> Sale? {
   }
 
   sold
+}
+
+// Of two transactions that could be the sale, one that was finished wins, and then the earlier.
+fn precedence(last: Transaction) -> (Bool, Receipt) {
+  (last.ending is :restarted, receipt_of(last))
 }
 
 // Rings up the basket from its first transaction to `end`. Fails with the reason if that's no sale.
@@ -75,6 +82,8 @@ fn ending_issue(last: Transaction) -> Issue? {
   match last.ending {
     :finished => none
     :suspended => :never_resumed
+    // A customer who has paid in full leaves with the goods, whether or not the register says END.
+    :restarted => if last.payments.is_empty() { :cut_off } else { none }
     :unfinished => :unfinished
   }
 }

@@ -12,9 +12,10 @@ pub type Start =
 pub type Ending =
   | finished
   | suspended
+  | restarted
   | unfinished  // The journal ends, or goes on to another basket, without closing this one.
 
-pub fn Ending.is_resumable(self) -> Bool { self is :suspended }
+pub fn Ending.is_resumable(self) -> Bool { self is :suspended | :restarted }
 
 pub data Step { line: LineId, change: Change }
 
@@ -53,6 +54,7 @@ fn Cutter.follow(edit self, line: Entry) {
     :give_change(amount) => @current(line).change_given += amount
     :end => @close_at(line, :finished)
     :suspend => @close_at(line, :suspended)
+    :restart => @close(:restarted)
     :lost => if edit @open is some(open) { open.has_lost_lines = true }
     :training => {}
   }
