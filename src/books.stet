@@ -3,6 +3,7 @@ import ./findings { Finding }
 import ./histories
 import ./journals { Collector, UnreadableLine }
 import ./money { Usd }
+import ./post_voids
 import ./sale { Sale }
 import ./settle
 import ./transactions
@@ -18,8 +19,11 @@ pub fn rebuild(take collector: Collector) -> Books {
   unreadable = copy collector.unreadable
   all_journals = collector.into_journals(edit findings)
 
+  var all_transactions = all_journals.flat_map(journal => transactions.cut(journal))
+  post_voids.apply(all_journals, edit all_transactions, edit findings)
+
   var sales = List<Sale>()
-  for history in histories.link(all_journals.flat_map(journal => transactions.cut(journal))) {
+  for history in histories.link(all_transactions) {
     if settle.settle(history, edit findings) is some(sold) { sales.push(sold) }
   }
 

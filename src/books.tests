@@ -157,3 +157,38 @@ test "a basket that's paid for again after a restart counts where it was finishe
 test "a restart between baskets changes nothing" {
   expect at_r1("{card_sale}; RESTART") == ["R1#1 sold 3.00 at R1"]
 }
+
+test "a basket that's canceled after payment is no sale, and has to be refunded" {
+  paid = "BEGIN; SCAN A 3.00; PAY card 1.00; PAY cash 2.00"
+  expect at_r1("{paid}; CANCEL card 1.00 cash 2.00") == ["R1#1 canceled"]
+  expect at_r1("{paid}; CANCEL cash 2.00") == ["R1#1 canceled", "R1#1 unexplained_money(1.00)"]
+}
+
+test "a finished sale can be canceled at any register, but not in training" {
+  sold = journal("R2", card_sale)
+  expect outcome(sold + journal("R1", "POSTVOID R2#1 card 3.00")) == ["R2#1 post_voided"]
+  expect outcome(sold + journal("R1", "TRAINING POSTVOID R2#1 card 3.00"))
+    == ["R2#1 sold 3.00 at R2"]
+}
+
+test "a resumed sale can be canceled by either of its transactions" {
+  expect at_r1("{suspended}; RESUME R1#1; PAY card 3.00; END; POSTVOID R1#{each(1, 4)} card 3.00")
+    == ["R1#4 post_voided"]
+}
+
+test "canceling one of two payments for a basket leaves the other as the sale" {
+  resumed = "RESUME R1#1; PAY card 3.00; END"
+  expect at_r1("{suspended}; {resumed}; {resumed}; POSTVOID R1#4 card 3.00")
+    == ["R1#7 sold 3.00 at R1", "R1#4 post_voided"]
+}
+
+test "a part payment that a restart cut off can be handed back" {
+  expect at_r1("BEGIN; SCAN A 3.00; PAY cash 1.00; RESTART; POSTVOID R1#1 cash 1.00")
+    == ["R1#1 post_voided"]
+}
+
+test "a second refund, and one for an unknown sale, are reported" {
+  expect at_r1("{card_sale}; POSTVOID R1#1 card 3.00; POSTVOID R1#1 cash 3.00")
+    == ["R1#1 post_voided", "R1#1 unexplained_money(-3.00)"]
+  expect at_r1("POSTVOID R7#1 cash 3.00") == ["R1#1 nothing_to_post_void(R7#1, 3.00)"]
+}

@@ -42,6 +42,8 @@ pub type Event =
   | give_change(Amount)
   | end
   | suspend
+  | cancel(refunds: List<Payment>)
+  | post_void(LineId, refunds: List<Payment>)
   | restart
   | training  // Anything done in training mode. It holds nothing, so nothing of it can be counted.
   | lost      // Stands in for one or more lines that are missing. No register writes it.
@@ -83,6 +85,8 @@ fn parse_event(words: [Str]) -> Event {
     ["CHANGE", amount] => :give_change(parse_amount(amount))
     ["END"] => :end
     ["SUSPEND"] => :suspend
+    ["CANCEL", ..] => :cancel(parse_refunds(words[1..]))
+    ["POSTVOID", id, ..] => :post_void(parse_reference(id), parse_refunds(words[2..]))
     ["RESTART"] => :restart
     ["TRAINING", ..] => :training
     else => fail BadLine.bad_event
@@ -132,4 +136,11 @@ fn parse_payment(tender: Str, amount: Str) -> Payment {
     tender: Tender.from_name(tender) else fail BadLine.bad_tender,
     amount: parse_amount(amount),
   }
+}
+
+fn parse_refunds(words: [Str]) -> List<Payment> {
+  if words.size % 2 != 0 { fail BadLine.bad_event }
+  var refunds = List<Payment>()
+  for at in 0..words.size by 2 { refunds.push(parse_payment(words[at], words[at + 1])) }
+  refunds
 }

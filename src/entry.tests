@@ -38,6 +38,18 @@ test "suspending and resuming" {
   expect event_of(each("RESUME R2", "RESUME R2#", "RESUME #5")) fails :bad_reference
 }
 
+test "a cancellation lists what was handed back" {
+  refunds: List<Payment> = [
+    Payment { tender: :cash, amount: 1.00 },
+    Payment { tender: :card, amount: 2.00 },
+  ]
+  expect event_of("CANCEL") == :cancel([])
+  expect event_of("CANCEL cash 1.00 card 2.00") == :cancel(refunds)
+  expect event_of("POSTVOID R2#5 cash 1.00 card 2.00")
+    == :post_void(LineId { register: "R2", number: 5 }, refunds)
+  expect event_of("CANCEL cash 1.00 card") fails :bad_event
+}
+
 test "nothing is kept of a training line" {
   expect event_of("TRAINING PAY cash 10.00") == :training
 }

@@ -12,6 +12,9 @@ pub type Issue =
   | unmatched_void
   | unfinished
   | incomplete
+  | canceled
+  | post_voided
+  | nothing_to_post_void(LineId, refunded: Usd)
   | cut_off
   | recovered
   | never_resumed
@@ -25,6 +28,8 @@ pub data Finding { line: LineId, issue: Issue }
 pub fn Issue.severity(self) -> Severity {
   match self {
     :unfinished | :cut_off | :recovered | :never_resumed | :refused(:no_items) => :note
+    :canceled | :post_voided => :note
+    :nothing_to_post_void(_, _) => :problem
     :lines_missing(_) | :copies_differ | :incomplete | :nothing_to_resume(_) => :problem
     :unmatched_void | :refused(_) | :already_sold(_) | :unexplained_money(_) => :problem
   }
@@ -37,6 +42,10 @@ pub fn Issue.message(self) -> Text {
     :unmatched_void => "this void matches nothing earlier in its basket"
     :unfinished => "no sale: the basket was never finished"
     :incomplete => "no sale: some of the basket's lines are missing"
+    :canceled => "no sale: the basket was canceled"
+    :post_voided => "no sale: it was canceled afterward"
+    :nothing_to_post_void(id, refunded) =>
+      "{refunded} was handed back for {id}, which isn't in these journals"
     :cut_off => "no sale: a restart cut the basket off"
     :recovered => "counted as a sale: a restart cut the basket off after it was paid in full"
     :never_resumed => "no sale: the basket was suspended and never resumed"

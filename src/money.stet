@@ -9,6 +9,8 @@ pub type Tender = cash | card | gift | check | other
 
 pub data Payment { tender: Tender, amount: Amount }
 
+pub fn total(payments: [Payment]) -> Usd { payments.sum(payment => Usd(payment.amount)) }
+
 // Accepts only the spelling 12.50, so that a line cut short isn't read as a different amount.
 pub fn parse_amount(word: Str) -> Amount? {
   amount = try Usd.read(word)

@@ -43,11 +43,13 @@ fn precedence(last: Transaction) -> (Bool, Receipt) {
 // Rings up the basket from its first transaction to `end`. Fails with the reason if that's no sale.
 fn replay(history: History, end: Size, edit findings: List<Finding>) -> Sale {
   last = history.transaction(end)
+  path = history.path_to(end)
+  if path.any(at => history.transaction(at).is_post_voided) { fail Issue.post_voided }
   if start_issue(history.transaction(0)) is some(issue) { fail issue }
   if ending_issue(last) is some(issue) { fail issue }
 
   var contents = Basket(), tendered = Tendered {}
-  for at in history.path_to(end) {
+  for at in path {
     transaction = history.transaction(at)
 
     // Even if what's left balances, the missing lines could have held more items, or a
@@ -81,6 +83,7 @@ fn start_issue(first: Transaction) -> Issue? {
 fn ending_issue(last: Transaction) -> Issue? {
   match last.ending {
     :finished => none
+    :canceled => :canceled
     :suspended => :never_resumed
     // A customer who has paid in full leaves with the goods, whether or not the register says END.
     :restarted => if last.payments.is_empty() { :cut_off } else { none }

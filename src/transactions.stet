@@ -12,6 +12,7 @@ pub type Start =
 pub type Ending =
   | finished
   | suspended
+  | canceled
   | restarted
   | unfinished  // The journal ends, or goes on to another basket, without closing this one.
 
@@ -26,13 +27,13 @@ pub data Transaction {
   steps: List<Step> = [],
   payments: List<Payment> = [],
   change_given: Usd = 0,
+  refunded: Usd = 0,
   ending: Ending = :unfinished,
+  is_post_voided: Bool = false,
   has_lost_lines: Bool = false,
 }
 
-pub fn Transaction.money_kept(self) -> Usd {
-  @payments.sum(payment => Usd(payment.amount)) - @change_given
-}
+pub fn Transaction.money_kept(self) -> Usd { money.total(@payments) - @change_given - @refunded }
 
 pub fn cut(journal: Journal) -> List<Transaction> {
   var cutter = Cutter {}
@@ -54,9 +55,13 @@ fn Cutter.follow(edit self, line: Entry) {
     :give_change(amount) => @current(line).change_given += amount
     :end => @close_at(line, :finished)
     :suspend => @close_at(line, :suspended)
+    :cancel(refunds) => {
+      @current(line).refunded += money.total(refunds)
+      @close(:canceled)
+    }
     :restart => @close(:restarted)
     :lost => if edit @open is some(open) { open.has_lost_lines = true }
-    :training => {}
+    :post_void(_, _) | :training => {}
   }
 }
 
