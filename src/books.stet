@@ -1,4 +1,5 @@
 // All that's rebuilt from a store's journals.
+import ./drawers { Drawer }
 import ./findings { Finding }
 import ./histories
 import ./journals { Collector, UnreadableLine }
@@ -10,6 +11,7 @@ import ./transactions
 
 pub data Books {
   sales: List<Sale>,        // in order of time
+  drawers: List<Drawer>,    // in order of register and line
   findings: List<Finding>,  // in order of register and line
   unreadable: List<UnreadableLine>,
 }
@@ -27,10 +29,13 @@ pub fn rebuild(take collector: Collector) -> Books {
     if settle.settle(history, edit findings) is some(sold) { sales.push(sold) }
   }
 
+  var all_drawers = List<Drawer>()
+  for journal in all_journals { all_drawers.append(drawers.follow(journal, edit findings)) }
+
   sales.sort_by(sold => sold.receipt)
   findings.sort_by(finding => finding.line)
   findings.dedup()  // A basket that was resumed twice has its first part replayed twice.
-  Books { sales, findings, unreadable }
+  Books { sales, drawers: all_drawers, findings, unreadable }
 }
 
 pub fn Books.has_problems(self) -> Bool {

@@ -1,8 +1,8 @@
 import ./helpers { books_of, journal }
 
-// Describes each sale, and then each finding.
+// Describes each sale, and then each finding. R1 starts with its drawer open.
 fn outcome(text: Str) -> List<Text> {
-  books = books_of(text)
+  books = books_of(text + "2027-01-08T07:00:00 R1 0 OPEN 0.00\n")
   expect books.unreadable == []
   books.sales.map(sold => "{sold.receipt.id} sold {sold.total} at {sold.register}")
     + books.findings.map(finding => "{finding.line} {finding.issue}")
@@ -45,8 +45,8 @@ test "a basket with missing lines is left out, even if the rest balances" {
     "R1#1 unexplained_money(3.00)",
     "R1#3 lines_missing(1)",
   ]
-  expect at_r1("?; SCAN A 3.00; PAY card 3.00; END")
-    == ["R1#2 incomplete", "R1#2 unexplained_money(3.00)"]
+  expect outcome(journal("R2", "?; SCAN A 3.00; PAY card 3.00; END"))
+    == ["R2#2 incomplete", "R2#2 unexplained_money(3.00)"]
 }
 
 test "a basket that's never closed doesn't leak into the next" {

@@ -34,6 +34,14 @@ pub type Change =
   | void_coupon(code: Text)
   | tax(Amount)
 
+pub type DrawerEvent =
+  | open(float: Amount)
+  | paid_in(Amount)
+  | paid_out(Amount)
+  | drop(Amount)  // Cash is taken to the safe.
+  | no_sale
+  | close(counted: Amount?)
+
 pub type Event =
   | begin
   | resume(LineId)
@@ -45,6 +53,7 @@ pub type Event =
   | cancel(refunds: List<Payment>)
   | post_void(LineId, refunds: List<Payment>)
   | restart
+  | drawer(DrawerEvent)
   | training  // Anything done in training mode. It holds nothing, so nothing of it can be counted.
   | lost      // Stands in for one or more lines that are missing. No register writes it.
 
@@ -88,6 +97,13 @@ fn parse_event(words: [Str]) -> Event {
     ["CANCEL", ..] => :cancel(parse_refunds(words[1..]))
     ["POSTVOID", id, ..] => :post_void(parse_reference(id), parse_refunds(words[2..]))
     ["RESTART"] => :restart
+    ["OPEN", float] => :drawer(:open(parse_amount(float)))
+    ["PAIDIN", amount, ..] => :drawer(:paid_in(parse_amount(amount)))
+    ["PAIDOUT", amount, ..] => :drawer(:paid_out(parse_amount(amount)))
+    ["DROP", amount] => :drawer(:drop(parse_amount(amount)))
+    ["NOSALE"] => :drawer(:no_sale)
+    ["CLOSE"] => :drawer(:close(none))
+    ["CLOSE", counted] => :drawer(:close(parse_amount(counted)))
     ["TRAINING", ..] => :training
     else => fail BadLine.bad_event
   }

@@ -9,6 +9,7 @@ pub type Severity = note | problem
 pub type Issue =
   | lines_missing(count: Int)
   | copies_differ
+  | drawer_not_open
   | unmatched_void
   | unfinished
   | incomplete
@@ -29,7 +30,7 @@ pub fn Issue.severity(self) -> Severity {
   match self {
     :unfinished | :cut_off | :recovered | :never_resumed | :refused(:no_items) => :note
     :canceled | :post_voided => :note
-    :nothing_to_post_void(_, _) => :problem
+    :nothing_to_post_void(_, _) | :drawer_not_open => :problem
     :lines_missing(_) | :copies_differ | :incomplete | :nothing_to_resume(_) => :problem
     :unmatched_void | :refused(_) | :already_sold(_) | :unexplained_money(_) => :problem
   }
@@ -39,6 +40,7 @@ pub fn Issue.message(self) -> Text {
   match self {
     :lines_missing(count) => "{count.with_noun("line is", "lines are")} missing or unreadable here"
     :copies_differ => "different lines have this number, so none of them was used"
+    :drawer_not_open => "the drawer is used with no OPEN before it, so its float is unknown"
     :unmatched_void => "this void matches nothing earlier in its basket"
     :unfinished => "no sale: the basket was never finished"
     :incomplete => "no sale: some of the basket's lines are missing"

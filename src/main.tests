@@ -9,14 +9,15 @@ fn with_journal(events: Str, scene: fn()) {
   })
 }
 
-const discounted_sale = "BEGIN; SCAN A 3.00 Soap; SCAN B 1.00; OFFER X 1.00 A B; COUPON C 0.25 A;"
-  + "TAX 0.20; PAY gift 1.00; PAY cash 5.00; CHANGE 3.05; END"
+const discounted_sale =
+  "OPEN 50.00; BEGIN; SCAN A 3.00 Soap; SCAN B 1.00; OFFER X 1.00 A B; COUPON C 0.25 A;"
+    + "TAX 0.20; PAY gift 1.00; PAY cash 5.00; CHANGE 3.05; END; CLOSE 51.90"
 
 test "a sale is printed like a receipt, once, however often its journal is named" with scenarios {
   with_journal(discounted_sale, () => {
     expect run_command(each("r1.log", "r1.log r1.log")) == CommandResult {
       stdout: """
-        Sale R1#1 at R1, 2027-01-08T09:00:09
+        Sale R1#2 at R1, 2027-01-08T09:00:10
               2.02  A Soap (3.00 - 0.25 coupon C - 0.73 offer X)
               0.73  B (1.00 - 0.27 offer X)
               0.20  tax
@@ -26,6 +27,9 @@ test "a sale is printed like a receipt, once, however often its journal is named
               3.05  change
 
         1 sale, 2.95 in all
+
+        Drawer  Opened               Closed               Expected  Counted   Over
+        R1#1    2027-01-08T09:00:00  2027-01-08T09:00:11     51.95    51.90  -0.05
 
         """,
     }

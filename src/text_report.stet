@@ -1,7 +1,9 @@
 // The books, written for a person to read.
 import printf
+import unicode
 import ./books { Books }
 import ./discounts { PricedItem }
+import ./drawers { Drawer }
 import ./money { Usd }
 import ./sale { Sale }
 
@@ -9,6 +11,8 @@ pub fn write(books: Books) -> Text {
   var out = ""
   for sold in books.sales { out.add(sale_text(sold)) }
   out.add("{books.sales.size.with_noun("sale", "sales")}, {books.sales_total()} in all\n")
+
+  if not books.drawers.is_empty() { out.add("\n{drawers_text(books.drawers)}") }
 
   findings = findings_text(books)
   if not findings.is_empty() { out.add("\n{findings}") }
@@ -35,6 +39,24 @@ fn item_label(priced: PricedItem) -> Text {
   if priced.shares.is_empty() { return name }
   shares = priced.shares.map(share => " - {share.amount} {share.kind} {share.code}")
   "{name} ({item.price}{shares.join("")})"
+}
+
+fn drawers_text(all: [Drawer]) -> Text {
+  var rows: List<List<Text>> = [["Drawer", "Opened", "Closed", "Expected", "Counted", "Over"]]
+  for drawer in all {
+    var cells: List<Text> = [
+      "{drawer.id}",
+      drawer.opened,
+      drawer.closed else "-",
+      drawer.expected().text(),
+      drawer.counted?.text() else "-",
+      drawer.over()?.text() else "-",
+    ]
+    if drawer.has_lost_lines { cells.push("(lines are missing)") }
+    rows.push(cells)
+  }
+
+  unicode.format_table(rows, [:left, :left, :left, :right, :right, :right])
 }
 
 fn findings_text(books: Books) -> Text {

@@ -61,7 +61,7 @@ fn Cutter.follow(edit self, line: Entry) {
     }
     :restart => @close(:restarted)
     :lost => if edit @open is some(open) { open.has_lost_lines = true }
-    :post_void(_, _) | :training => {}
+    :post_void(_, _) | :drawer(_) | :training => {}
   }
 }
 

@@ -1,0 +1,126 @@
+// The cash to expect in each drawer. It's worked out from one register's lines alone, because cash
+// stays where it was put, whatever becomes of the basket.
+import ./entry { DrawerEvent, Entry, Event, LineId, LocalTime }
+import ./findings { Finding }
+import ./journals { Journal }
+import ./money { Payment, Usd }
+
+pub data CashFlow {
+  float: Usd = 0,
+  payments: Usd = 0,
+  paid_in: Usd = 0,
+  change: Usd = 0,
+  refunds: Usd = 0,
+  paid_out: Usd = 0,
+  dropped: Usd = 0,
+}
+
+// One drawer, from an OPEN to the next CLOSE or OPEN.
+pub type Drawer {
+  pub readonly id: LineId,
+  pub readonly opened: LocalTime,
+  pub readonly closed: LocalTime? = none,
+  pub readonly flow: CashFlow = CashFlow {},
+  pub readonly counted: Usd? = none,
+  pub readonly has_lost_lines: Bool = false,
+}
+
+pub fn Drawer.expected(self) -> Usd {
+  claim result == balance(@flow)
+
+  cash_in = @flow.float + @flow.payments + @flow.paid_in
+  cash_in - @flow.change - @flow.refunds - @flow.paid_out - @flow.dropped
+}
+
+// How much more was counted than expected. It's negative if the drawer is short.
+pub fn Drawer.over(self) -> Usd? { (try @counted) - @expected() }
+
+pub fn follow(journal: Journal, edit findings: List<Finding>) -> List<Drawer> {
+  // Every cent that the register took in or gave out is expected in just one of its drawers.
+  claim result.sum(drawer => balance(drawer.flow))
+    == journal.entries.sum(line => cash_moved(line.event))
+
+  var drawers = List<Drawer>()
+  for at, line in journal.entries {
+    invariant drawers.sum(drawer => balance(drawer.flow))
+      == journal.entries[..at].sum(each => cash_moved(each.event))
+
+    is_open = drawers.last() is some(last) and last.closed is none
+    if line.event is :drawer(:open(_)) {
+      drawers.push(Drawer { id: line.id, opened: line.time })
+    } else if not is_open {
+      if not needs_drawer(line.event) { continue }
+      findings.push(Finding { line: line.id, issue: :drawer_not_open })
+      drawers.push(Drawer { id: line.id, opened: line.time, has_lost_lines: true })
+    }
+
+    drawers[drawers.size - 1].record(line)
+  }
+
+  drawers
+}
+
+fn needs_drawer(event: Event) -> Bool {
+  match event {
+    :pay(payment) => payment.tender == :cash
+    :cancel(refunds) | :post_void(_, refunds) => refunds.any(refund => refund.tender == :cash)
+    :give_change(amount) => amount != 0
+    :drawer(action) => action is not :no_sale
+    :begin | :resume(_) | :ring(_) | :end | :suspend | :restart | :training | :lost => false
+  }
+}
+
+fn Drawer.record(edit self, line: Entry) {
+  claim balance(@flow) == balance(old @flow) + cash_moved(line.event)
+  claim if line.event is :training { self == old self }
+
+  match line.event {
+    :pay(payment) => @flow.payments += cash_part(payment)
+    :give_change(amount) => @flow.change += amount
+    :cancel(refunds) | :post_void(_, refunds) =>
+      @flow.refunds += refunds.sum(refund => cash_part(refund))
+    :drawer(:open(amount)) => @flow.float += amount
+    :drawer(:paid_in(amount)) => @flow.paid_in += amount
+    :drawer(:paid_out(amount)) => @flow.paid_out += amount
+    :drawer(:drop(amount)) => @flow.dropped += amount
+    :drawer(:close(counted)) => {
+      @closed = line.time
+      @counted = counted
+    }
+    :lost => @has_lost_lines = true
+    :drawer(:no_sale)
+      | :begin
+      | :resume(_)
+      | :ring(_)
+      | :end
+      | :suspend
+      | :restart
+      | :training => {}
+  }
+}
+
+fn cash_part(payment: Payment) -> Usd {
+  if payment.tender == :cash { payment.amount } else { 0 }
+}
+
+spec fn balance(flow: CashFlow) -> Usd {
+  flow.float
+    + flow.payments
+    + flow.paid_in
+    - flow.change
+    - flow.refunds
+    - flow.paid_out
+    - flow.dropped
+}
+
+// What a line puts into the drawer, or takes out of it.
+spec fn cash_moved(event: Event) -> Usd {
+  match event {
+    :pay(Payment { tender: :cash, amount }) => amount
+    :drawer(:open(amount) | :paid_in(amount)) => amount
+    :give_change(amount) | :drawer(:paid_out(amount) | :drop(amount)) => -Usd(amount)
+    :cancel(refunds) | :post_void(_, refunds) =>
+      -refunds.sum(each => if each.tender is :cash { Usd(each.amount) } else { 0 })
+    else => 0
+  }
+}

@@ -1,0 +1,61 @@
+import ./helpers { books_of, journal }
+
+fn expected_in(text: Str) -> List<Text> {
+  books_of(text).drawers.map(drawer => "{drawer.id} {drawer.expected()}")
+}
+
+test "a drawer holds its float, plus the cash that went in, less the cash that came out" {
+  expect expected_in(
+    journal(
+      "R1",
+      "OPEN 100.00; BEGIN; SCAN A 9.00; PAY card 2.00; PAY cash 10.00;"
+        + "CHANGE 3.00; END; PAIDIN 0.40; PAIDOUT 0.05 stamps; NOSALE; DROP 50.00",
+    )
+  ) == ["R1#1 57.35"]
+}
+
+test "cash stays in the drawer that took it, and a refund leaves the one that gave it" {
+  expect expected_in(
+    journal("R1", "OPEN 10.00; BEGIN; SCAN A 3.00; PAY cash 1.00; SUSPEND")
+      + journal("R2", "OPEN 10.00; RESUME R1#2; PAY cash 2.00; END")
+      + journal("R3", "OPEN 10.00; POSTVOID R2#2 cash 3.00")
+  ) == ["R1#1 11.00", "R2#1 12.00", "R3#1 7.00"]
+}
+
+test "cash that belongs to no sale is still in the drawer until it's handed back" {
+  paid = "OPEN 10.00; BEGIN; SCAN A 3.00; PAY cash 1.00; PAY card 1.00"
+  expect expected_in(journal("R1", "{paid}; RESTART")) == ["R1#1 11.00"]
+  expect expected_in(journal("R1", "{paid}; CANCEL cash 1.00 card 1.00")) == ["R1#1 10.00"]
+}
+
+test "training moves no cash, and opens and closes no drawer" {
+  expect expected_in(
+    journal(
+      "R1",
+      "OPEN 10.00; TRAINING PAY cash 3.00; TRAINING CLOSE; TRAINING OPEN 5.00; DROP 1.00",
+    )
+  ) == ["R1#1 9.00"]
+}
+
+test "each shift has its own drawer, which may be counted" {
+  books =
+    books_of(journal("R1", "OPEN 10.00; CLOSE 9.75; OPEN 20.00; CLOSE; OPEN 30.00; OPEN 40.00"))
+  expect books.drawers.map(drawer => drawer.expected()) == [10.00, 20.00, 30.00, 40.00]
+  expect books.drawers.map(drawer => drawer.closed is not none) == [true, true, false, false]
+  expect books.drawers.filter_map(drawer => drawer.over()) == [-0.25]
+  expect books.findings == []
+}
+
+test "cash that's taken with no drawer open is reported, and doesn't go into a closed one" {
+  books = books_of(
+    journal("R1", "OPEN 10.00; CLOSE; BEGIN; SCAN A 3.00; PAY card 1.00; PAY cash 2.00; END")
+  )
+  expect books.drawers.map(drawer => (drawer.expected(), drawer.has_lost_lines))
+    == [(10.00, false), (2.00, true)]
+  expect books.findings.map(finding => "{finding.line} {finding.issue}") == ["R1#6 drawer_not_open"]
+}
+
+test "missing lines cast doubt on just their own drawer" {
+  books = books_of(journal("R1", "OPEN 10.00; ?; CLOSE; OPEN 10.00"))
+  expect books.drawers.map(drawer => drawer.has_lost_lines) == [true, false]
+}
