@@ -1,6 +1,6 @@
 // All that's rebuilt from a store's journals.
 import ./drawers { Drawer }
-import ./findings { Finding }
+import ./findings { Finding, Severity }
 import ./histories
 import ./journals { Collector, UnreadableLine }
 import ./money { Usd }
@@ -15,6 +15,9 @@ pub data Books {
   findings: List<Finding>,  // in order of register and line
   unreadable: List<UnreadableLine>,
 }
+
+// A finding or an unreadable line, in words.
+pub data Remark { severity: Severity, place: Text, message: Text }
 
 pub fn rebuild(take collector: Collector) -> Books {
   var findings = List<Finding>()
@@ -43,3 +46,17 @@ pub fn Books.has_problems(self) -> Bool {
 }
 
 pub fn Books.sales_total(self) -> Usd { @sales.sum(sold => sold.total) }
+
+pub fn Books.remarks(self) -> List<Remark> {
+  unreadable = @unreadable.map(line => Remark {
+    severity: :problem,
+    place: "{line.file}:{line.line_number}",
+    message: line.reason.message,
+  })
+
+  unreadable + @findings.map(finding => Remark {
+    severity: finding.issue.severity(),
+    place: "{finding.line}",
+    message: finding.issue.message(),
+  })
+}

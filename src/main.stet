@@ -1,15 +1,17 @@
-// rebuild-sales JOURNAL...
+// rebuild-sales [--json] JOURNAL...
 //
 // Reads the journals and prints the books. This is the only module that touches the outside world.
 import cli
 import io
 import ./books
 import ./journals { Collector }
+import ./json_report
 import ./text_report
 
 // Rebuilds finished sales from a store's register journals.
 data Options {
   journals: Files,  // all of the store's journals, in any order
+  json: Bool,       // write JSON in place of text
 }
 
 type Files = List<cli.File> where it.size > 0
@@ -33,7 +35,8 @@ fn main() -> u8 {
   options = cli.read<Options>("rebuild-sales") catch e { return cli.report(e) }
   collector = read_journals(options.journals) catch e { return io.report(2, "rebuild-sales: {e}") }
   rebuilt = books.rebuild(collector)
-  io.write_stdout(text_report.write(rebuilt)) catch e {
+  report = if options.json { json_report.write(rebuilt) } else { text_report.write(rebuilt) }
+  io.write_stdout(report) catch e {
     return io.report(3, "rebuild-sales: the report is incomplete: {e}")
   }
 

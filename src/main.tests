@@ -36,6 +36,26 @@ test "a sale is printed like a receipt, once, however often its journal is named
   })
 }
 
+test "the JSON has each sale, drawer and finding" with scenarios {
+  with_journal("{discounted_sale}; BEGIN; CANCEL", () => {
+    expect run_command("--json r1.log") == CommandResult {
+      stdout: `{"sales":[{"receipt":"R1#2","register":"R1","time":"2027-01-08T09:00:10","items":[`
+        + `{"code":"A","description":"Soap","price":3.00,"discounts":[`
+        + `{"kind":"coupon","code":"C","amount":0.25},{"kind":"offer","code":"X","amount":0.73}],`
+        + `"net":2.02},{"code":"B","description":"","price":1.00,"discounts":[`
+        + `{"kind":"offer","code":"X","amount":0.27}],"net":0.73}],"tax":0.20,"total":2.95,`
+        + `"payments":[{"register":"R1","tender":"gift","amount":1.00},`
+        + `{"register":"R1","tender":"cash","amount":5.00}],"change":3.05}],"sales_total":2.95,`
+        + `"drawers":[{"drawer":"R1#1","register":"R1","opened":"2027-01-08T09:00:00",`
+        + `"closed":"2027-01-08T09:00:11","cash":{"float":50.00,"payments":5.00,"paid_in":0.00,`
+        + `"change":3.05,"refunds":0.00,"paid_out":0.00,"dropped":0.00},"expected":51.95,`
+        + `"counted":51.90,"over":-0.05,"has_lost_lines":false}],"findings":[`
+        + `{"severity":"note","place":"R1#13","message":"no sale: the basket was canceled"}]}`
+        + "\n",
+    }
+  })
+}
+
 test "problems are listed, and the exit code is 1" with scenarios {
   with_journal("BEGIN; SCAN A 3.0; PAY card 3.00; END", () => {
     expect run_command("r1.log") == CommandResult {

@@ -14,8 +14,11 @@ pub fn write(books: Books) -> Text {
 
   if not books.drawers.is_empty() { out.add("\n{drawers_text(books.drawers)}") }
 
-  findings = findings_text(books)
-  if not findings.is_empty() { out.add("\n{findings}") }
+  for at, remark in books.remarks() {
+    if at == 0 { out.add("\n") }
+    out.add("{remark.severity}: {printf.replace_control_chars(remark.place)}: {remark.message}\n")
+  }
+
   out
 }
 
@@ -57,20 +60,6 @@ fn drawers_text(all: [Drawer]) -> Text {
   }
 
   unicode.format_table(rows, [:left, :left, :left, :right, :right, :right])
-}
-
-fn findings_text(books: Books) -> Text {
-  var out = ""
-  for line in books.unreadable {
-    file = printf.replace_control_chars(line.file)
-    out.add("problem: {file}:{line.line_number}: {line.reason.message}\n")
-  }
-
-  for finding in books.findings {
-    out.add("{finding.issue.severity()}: {finding.line}: {finding.issue.message()}\n")
-  }
-
-  out
 }
 
 fn row(amount: Usd, label: Str) -> Text { "{amount.text().pad_start(10)}  {label}\n" }
