@@ -1,0 +1,98 @@
+// Rules that have to hold even for journals that make no sense.
+import random
+import ./helpers { books_of }
+import ./json_report
+
+// `kept` is the dollars that a move takes in, less what it hands back. A `*` stands for any line's
+// id, and a `?` for a missing line.
+table Move  | events: Str                      | kept: Int {
+  begin     | "BEGIN"                          | 0
+  suspended | "BEGIN;SCAN A 1.00;SUSPEND"      | 0
+  resume    | "RESUME *"                       | 0
+  resold    | "RESUME *;PAY cash 1.00;END"     | 1
+  recovered | "RESUME *;PAY card 1.00;RESTART" | 1
+  passed_on | "RESUME *;SUSPEND"               | 0
+  scan      | "SCAN A 1.00"                    | 0
+  void      | "VOID A 1.00"                    | 0
+  offer     | "OFFER X 1.00 A A"               | 0
+  coupon    | "COUPON C 2.00"                  | 0
+  pay       | "PAY cash 1.00"                  | 1
+  change    | "CHANGE 1.00"                    | -1
+  end       | "END"                            | 0
+  suspend   | "SUSPEND"                        | 0
+  cancel    | "CANCEL card 1.00"               | -1
+  post_void | "POSTVOID * cash 1.00"           | -1
+  restart   | "RESTART"                        | 0
+  open      | "OPEN 5.00"                      | 0
+  close     | "CLOSE"                          | 0
+  gap       | "?"                              | 0
+}
+
+data Day { lines: List<Text>, kept: Int }
+
+// Training moves are written as NOSALE, which does nothing, unless `has_training` is set. Each
+// scan's description is its own line's id.
+fn disorderly_day(seed: u64, has_training: Bool = true) -> Day {
+  var rng = random.new(seed), day = Day { lines: [], kept: 0 }, numbers = [0, 0]
+  var starts: List<Text> = ["R0#1", "R1#4"]
+  for _ in 0..40 {
+    till = rng.below(2)
+    move = if rng.below(2) == 0 {
+      Move.all[rng.below(6)]
+    } else {
+      Move.all[rng.below(Move.all.size)]
+    }
+
+    is_training = rng.below(8) == 0
+    if not is_training { day.kept += move.kept }
+
+    for template in move.events.split(';') {
+      numbers[till] += 1
+      if template == "?" { continue }
+      id = "R{till}#{numbers[till]}"
+      if template == "BEGIN" or template == "RESUME *" { starts.push(id) }
+
+      var event = template.replace("*", starts[rng.below(starts.size)])
+      if event.starts_with("SCAN") { event += " {id}" }
+      if is_training {
+        event = if has_training { "TRAINING {event}" } else { "NOSALE" }
+      }
+
+      day.lines.push("2027-01-08T09:00:0{rng.below(3)} R{till} {numbers[till]} {event}")
+    }
+  }
+
+  day
+}
+
+fn report_of(lines: [Text]) -> Text { json_report.write(books_of(lines.join("\n"))) }
+
+test "every cent is in a sale, or is reported" (seed: u64) {
+  day = disorderly_day(seed)
+  books = books_of(day.lines.join("\n"))
+  reported = books.findings.sum(finding => match finding.issue {
+    :unexplained_money(amount) => amount.units
+    :nothing_to_post_void(_, refunded) => -refunded.units
+    else => 0
+  })
+
+  expect books.sales_total().units + reported == day.kept * 100
+}
+
+test "no scan is sold twice" (seed: u64) {
+  sales = books_of(disorderly_day(seed).lines.join("\n")).sales
+  scans = sales.flat_map(sold => sold.items.map(priced => priced.item.description))
+  expect Set.of(scans).size == scans.size
+}
+
+test "training changes nothing in the report" (seed: u64) {
+  expect report_of(disorderly_day(seed).lines)
+    == report_of(disorderly_day(seed, has_training: false).lines)
+}
+
+test "repeating and reordering the lines changes nothing in the report" (seed: u64) {
+  lines = disorderly_day(seed).lines
+  var mixed = lines + lines, rng = random.new(seed)
+  rng.shuffle(edit mixed)
+  expect report_of(mixed) == report_of(lines)
+}
