@@ -1,0 +1,38 @@
+#!/bin/sh
+# Runs the built program on a year of a busy store, and on baskets of absurd size.
+set -eu
+
+expect_line() { grep -qxF -- "$1" out || { echo "expected '$1', but got: $(tail -n 3 out)"; exit 1; }; }
+
+# Each awk program writes a register's lines with `put`.
+put='function put(register, event) { print "2027-01-08T09:00:00", register, ++last[register], event }'
+
+# 200,000 sales in 2.2 million lines. Each is suspended, and resumed at the next register.
+awk "$put"'
+BEGIN {
+  for (r = 0; r < 4; r++) put("R" r, "OPEN 100.00")
+  for (sale = 0; sale < 200000; sale++) {
+    from = "R" (sale % 4); to = "R" ((sale + 1) % 4)
+    put(from, "BEGIN"); id = from "#" last[from]
+    put(from, "SCAN 1001 3.00 Soap"); put(from, "SCAN 1002 2.00 Gum"); put(from, "SCAN 1002 2.00 Gum")
+    put(from, "OFFER X 1.00 1001 1002"); put(from, "SUSPEND")
+    put(to, "RESUME " id); put(to, "VOID 1002 2.00")
+    put(to, "PAY cash 5.00"); put(to, "CHANGE 1.00"); put(to, "END")
+  }
+}' > year.log
+"$PROGRAM" year.log > out
+expect_line '200,000 sales, 800000.00 in all'
+test "$(grep -c '^R[0-3]#1 .* 200100.00 ' out)" = 4
+
+# One basket with 10,000 items on one offer, which is suspended after each of them.
+awk "$put"'
+BEGIN {
+  put("R1", "BEGIN"); id = 1
+  for (item = 0; item < 10000; item++) {
+    put("R1", "SCAN 1001 2.00"); put("R1", "SUSPEND"); put("R1", "RESUME R1#" id)
+    id = last["R1"]; codes = codes " 1001"
+  }
+  put("R1", "OFFER X 3333.33" codes); put("R1", "PAY card 16666.67"); put("R1", "END")
+}' > basket.log
+"$PROGRAM" basket.log > out
+expect_line '1 sale, 16666.67 in all'
