@@ -1,7 +1,7 @@
 # Notes
 
 ## Open questions
-- **What do the real journals look like?** SPEC.md gives no format, so this program defines one.
+- **What do the real journals look like?** SPEC.md gives no format, so README.md defines one.
   Another vendor's journals would need converting to it.
 - **Is a basket sold if a restart cuts it off after it was paid for?** Here it is, if the money
   matches to the cent. If the cashier then rings it up afresh and is paid again, that's a second sale.
@@ -22,3 +22,26 @@
    out.
 7. No money goes missing silently: whatever a basket took is in a sale, was handed back, or is
    reported.
+
+## Other rules
+- Lines are ordered by their numbers, and baskets joined by their RESUMEs, so clocks needn't agree.
+- A line that's given twice counts once. If two different lines have one number, neither is used.
+- A basket with a missing or unreadable line is no sale, even if the rest balances. Its cash is still
+  expected in the drawer, which is marked as having lines missing.
+- Lines that are missing from the very start or end of a register's journal leave no gap, so they
+  don't mark a drawer.
+- A basket that's still open when its journal ends, or when the next basket begins, is no sale.
+- An empty basket is no sale. One with nothing to pay counts where it was finished.
+- A void that matches nothing is a problem, but the sale counts if it balances.
+- If a basket is resumed twice and paid for twice, a transaction with an END counts before one that a
+  restart cut off, and then the earlier by the clocks. The other's money is a problem.
+- A POSTVOID also cancels any transaction that resumed the one that it names.
+- A refund has to equal what the basket took, but may be in another tender.
+- Discounts are matched to the items that are in the basket at the end. One falls on those of its
+  items that are left, and lapses if none is. Of several units with a code, it takes those with the
+  most left to pay.
+- Discounts that name fewer items are spread first, and those on the whole basket last. Each is split
+  by what's left to pay on its items. Odd cents go to the largest remainders, then to earlier items.
+- Cash that moves with no drawer open is a problem, and starts a drawer with a float of 0.00.
+- An OPEN with no CLOSE before it starts a new drawer, and leaves the last one unclosed.
+- A drawer that's over or short is shown as such, and doesn't change the exit code.

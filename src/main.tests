@@ -74,6 +74,44 @@ test "problems are listed, and the exit code is 1" with scenarios {
   })
 }
 
+test "a payment at another register, and a drawer that's in doubt, are shown as such"
+    with scenarios {
+  with_journal(
+    "BEGIN; SCAN A 3.00; PAY cash 1.00; SUSPEND; BEGIN; SCAN A 1.00; COUPON C 2.00; END",
+    () => {
+      write_file("r2.log", journal("R2", "RESUME R1#1; PAY card 2.00; END"))
+      expect run_command("r2.log r1.log").stdout == """
+        Sale R2#1 at R2, 2027-01-08T09:00:02
+              3.00  A
+              3.00  total
+              1.00  paid by cash at R1
+              2.00  paid by card
+
+        1 sale, 3.00 in all
+
+        Drawer  Opened               Closed  Expected  Counted  Over
+        R1#3    2027-01-08T09:00:02  -           1.00        -     -  (lines are missing)
+
+        problem: R1#3: the drawer is used with no OPEN before it, so its float is unknown
+        problem: R1#5: no sale: discount C is worth more than its items
+
+        """
+    },
+  )
+}
+
+const readme: [u8] = embed "../README.md"
+const example_r1: [u8] = embed "../example/r1.log"
+const example_r2: [u8] = embed "../example/r2.log"
+
+test "the example prints what the README shows" with scenarios {
+  files = [("r1.log", example_r1), ("r2.log", example_r2)]
+  scenarios.run(main, autostart: false, files: files, () => {
+    result = run_command("r1.log r2.log")
+    expect result.exit_code == 0 and readme.contains("```\n{result.stdout}```")
+  })
+}
+
 test "a description can't control the terminal" with scenarios {
   with_journal("BEGIN; SCAN A 1.00 \u{1b}[2J; PAY card 1.00; END", () => {
     result = run_command("r1.log")
