@@ -103,7 +103,7 @@ fn cash_part(payment: Payment) -> Usd {
   if payment.tender == :cash { payment.amount } else { 0 }
 }
 
-spec fn balance(flow: CashFlow) -> Usd {
+pub spec fn balance(flow: CashFlow) -> Usd {
   flow.float
     + flow.payments
     + flow.paid_in

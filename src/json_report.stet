@@ -42,6 +42,9 @@ data DrawerRecord {
 }
 
 pub fn write(books: Books) -> Text {
+  // A program that reads the output finds just what the books say.
+  claim json.try_decode<Report>(result) is some(report) and shows_books(report, books)
+
   json.encode(Report {
     sales: books.sales.map(sold => sale_record(sold)),
     sales_total: books.sales_total(),
@@ -51,6 +54,8 @@ pub fn write(books: Books) -> Text {
 }
 
 fn sale_record(sold: Sale) -> SaleRecord {
+  claim shows_sale(result, sold)
+
   // The record itself balances, and not only the sale that it's made from.
   claim result.total == result.items.sum(item => item.net) + result.tax
   claim result.total == result.payments.sum(payment => payment.amount) - result.change
@@ -82,6 +87,8 @@ fn item_record(priced: PricedItem) -> ItemRecord {
 }
 
 fn drawer_record(drawer: Drawer) -> DrawerRecord {
+  claim shows_drawer(result, drawer)
+
   DrawerRecord {
     drawer: "{drawer.id}",
     register: drawer.id.register,
@@ -93,4 +100,41 @@ fn drawer_record(drawer: Drawer) -> DrawerRecord {
     over: drawer.over(),
     has_lost_lines: drawer.has_lost_lines,
   }
+}
+
+spec fn shows_books(report: Report, books: Books) -> Bool {
+  report.sales.size == books.sales.size
+    and (every at, sold in books.sales { shows_sale(report.sales[at], sold) })
+    and report.sales_total == books.sales.sum(sold => sold.total)
+    and report.drawers.size == books.drawers.size
+    and (every at, drawer in books.drawers { shows_drawer(report.drawers[at], drawer) })
+    and report.findings == books.remarks()
+}
+
+spec fn shows_sale(record: SaleRecord, sold: Sale) -> Bool {
+  record.receipt == "{sold.receipt.id}"
+    and (record.register, record.time) == (sold.register, sold.receipt.time)
+    and (record.tax, record.total, record.change) == (sold.tax, sold.total, sold.tendered.change)
+    and record.items.map(each => (each.code, each.description, each.price))
+      == sold.items.map(each => (each.item.code, each.item.description, Usd(each.item.price)))
+    and record.items.map(each => (each.discounts, each.net))
+      == sold.items.map(each => (each.shares, each.net))
+    and record.payments.map(each => (each.register, each.tender, each.amount))
+      == sold.tendered.payments.map(
+        each => (each.register, each.payment.tender, Usd(each.payment.amount))
+      )
+}
+
+spec fn shows_drawer(record: DrawerRecord, drawer: Drawer) -> Bool {
+  record.drawer == "{drawer.id}"
+    and record.register == drawer.id.register
+    and (record.opened, record.closed) == (drawer.opened, drawer.closed)
+    and (record.cash, record.counted) == (drawer.flow, drawer.counted)
+    and record.expected == drawers.balance(drawer.flow)
+    and (if drawer.counted is some(counted) {
+      record.over is some(over) and over == counted - record.expected
+    } else {
+      record.over is none
+    })
+    and record.has_lost_lines == drawer.has_lost_lines
 }

@@ -100,6 +100,60 @@ test "a payment at another register, and a drawer that's in doubt, are shown as 
   )
 }
 
+// The basket is begun at R1, which takes part of the payment, is paid up at R2 and is finished at
+// R3. So the sale, its receipt and its first payment each have a different register.
+fn with_three_registers(scene: fn()) {
+  with_journal("OPEN 10.00; BEGIN; SCAN A 3.00; PAY cash 1.00; SUSPEND; ?; CLOSE 11.50", () => {
+    write_file("r2.log", journal("R2", "RESUME R1#2; PAY card 2.00; SUSPEND", hour: 10))
+    write_file("r3.log", journal("R3", "RESUME R2#1; END; OPEN 20.00; DROP 4.00", hour: 11))
+    scene()
+  })
+}
+
+test "the text gives the register that took payment, and not the receipt's" with scenarios {
+  with_three_registers(() => {
+    expect run_command("r1.log r2.log r3.log").stdout == """
+      Sale R3#1 at R2, 2027-01-08T11:00:01
+            3.00  A
+            3.00  total
+            1.00  paid by cash at R1
+            2.00  paid by card
+
+      1 sale, 3.00 in all
+
+      Drawer  Opened               Closed               Expected  Counted  Over
+      R1#1    2027-01-08T09:00:00  2027-01-08T09:00:06     11.00    11.50  0.50  (lines are missing)
+      R3#3    2027-01-08T11:00:02  -                       16.00        -     -
+
+      problem: R1#6: 1 line is missing or unreadable here
+
+      """
+  })
+}
+
+test "the JSON gives the sale and each payment its own register, and marks a drawer that's in doubt"
+    with scenarios {
+  with_three_registers(() => {
+    expect run_command("--json r1.log r2.log r3.log") == CommandResult {
+      exit_code: 1,
+      stderr: "rebuild-sales: the report lists problems\n",
+      stdout: `{"sales":[{"receipt":"R3#1","register":"R2","time":"2027-01-08T11:00:01","items":[`
+        + `{"code":"A","description":"","price":3.00,"discounts":[],"net":3.00}],"tax":0.00,`
+        + `"total":3.00,"payments":[{"register":"R1","tender":"cash","amount":1.00},`
+        + `{"register":"R2","tender":"card","amount":2.00}],"change":0.00}],"sales_total":3.00,`
+        + `"drawers":[{"drawer":"R1#1","register":"R1","opened":"2027-01-08T09:00:00",`
+        + `"closed":"2027-01-08T09:00:06","cash":{"float":10.00,"payments":1.00,"paid_in":0.00,`
+        + `"change":0.00,"refunds":0.00,"paid_out":0.00,"dropped":0.00},"expected":11.00,`
+        + `"counted":11.50,"over":0.50,"has_lost_lines":true},`
+        + `{"drawer":"R3#3","register":"R3","opened":"2027-01-08T11:00:02",`
+        + `"cash":{"float":20.00,"payments":0.00,"paid_in":0.00,"change":0.00,"refunds":0.00,`
+        + `"paid_out":0.00,"dropped":4.00},"expected":16.00,"has_lost_lines":false}],"findings":[`
+        + `{"severity":"problem","place":"R1#6","message":"1 line is missing or unreadable here"}]}`
+        + "\n",
+    }
+  })
+}
+
 const readme: [u8] = embed "../README.md"
 const example_r1: [u8] = embed "../example/r1.log"
 const example_r2: [u8] = embed "../example/r2.log"

@@ -8,6 +8,9 @@ import ./money { Usd }
 import ./sale { Sale }
 
 pub fn write(books: Books) -> Text {
+  // The report begins with each sale, once.
+  claim result.starts_with(books.sales.flat_map(sold => sale_text(sold).bytes))
+
   var out = ""
   for sold in books.sales { out.add(sale_text(sold)) }
   out.add("{books.sales.size.with_noun("sale", "sales")}, {books.sales_total()} in all\n")
@@ -23,6 +26,8 @@ pub fn write(books: Books) -> Text {
 }
 
 fn sale_text(sold: Sale) -> Text {
+  claim result.starts_with("Sale {sold.receipt.id} at {sold.register}, ")
+
   var out = "Sale {sold.receipt.id} at {sold.register}, {sold.receipt.time}\n"
   for priced in sold.items { out.add(row(priced.net, item_label(priced))) }
   if sold.tax != 0 { out.add(row(sold.tax, "tax")) }
