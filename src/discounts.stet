@@ -18,14 +18,66 @@ pub data TooLarge { code: Text }
 
 pub fn price_items(items: [Item], discounts: [Discount]) -> List<PricedItem> {
   claim if succeeds { result.map(priced => priced.item) == items }
+  claim if succeeds { carries(result, discounts) }
 
   var priced = items.map(item => PricedItem { item, shares: [], net: item.price })
 
   // Narrow discounts go first, so that a wide one can't use up the only item that they could go on.
   narrowest_first = discounts.sorted_by(each => (each.earned_by.is_empty(), each.earned_by.size))
-  for discount in narrowest_first { spread(edit priced, discount) }
+  for at, discount in narrowest_first {
+    invariant priced.map(each => each.item) == items
+    invariant every kind: DiscountKind, code: Text {
+      carried(priced, kind, code)
+        == narrowest_first[..at].sum(each => worth_as(each, items, kind, code))
+    }
+
+    invariant priced.sum(each => each.net)
+      == items.sum(item => Usd(item.price)) - narrowest_first[..at].sum(each => worth(each, items))
+    invariant every each in priced {
+      every share in each.shares { is_earned(share, each.item, discounts) }
+    }
+
+    spread(edit priced, discount)
+  }
 
   priced
+}
+
+// The items carry each of these discounts once and in full, and nothing else. A share only says
+// which kind and code it's from, so coupons with one code are taken together.
+pub spec fn carries(priced: [PricedItem], discounts: [Discount]) -> Bool {
+  items = priced.map(each => each.item)
+  (every kind: DiscountKind, code: Text {
+    carried(priced, kind, code) == discounts.sum(each => worth_as(each, items, kind, code))
+  })
+    and priced.sum(each => each.net)
+      == items.sum(item => Usd(item.price)) - discounts.sum(each => worth(each, items))
+    and every each in priced {
+      every share in each.shares { is_earned(share, each.item, discounts) }
+    }
+}
+
+spec fn carried(items: [PricedItem], kind: DiscountKind, code: Text) -> Usd {
+  items.sum(priced => priced.shares.sum(share => if share.kind == kind and share.code == code {
+    share.amount
+  } else {
+    0
+  }))
+}
+
+// A discount is worth its whole amount, unless none of its items is in the basket.
+spec fn worth(discount: Discount, items: [Item]) -> Usd {
+  if items.any(item => covers(discount, item)) { discount.amount } else { 0 }
+}
+
+spec fn worth_as(discount: Discount, items: [Item], kind: DiscountKind, code: Text) -> Usd {
+  if discount.kind == kind and discount.code == code { worth(discount, items) } else { 0 }
+}
+
+spec fn is_earned(share: Share, item: Item, discounts: [Discount]) -> Bool {
+  share.amount > 0 and any each in discounts {
+    each.kind == share.kind and each.code == share.code and covers(each, item)
+  }
 }
 
 // Takes a discount off its items, in proportion to what's left to pay on each. It lapses if they
@@ -43,6 +95,21 @@ fn spread(edit items: List<PricedItem>, discount: Discount) {
     items.sum(priced => priced.net) == (old items).sum(priced => priced.net) - discount.amount
   }
 
+  // What comes off is recorded under the discount's own kind and code.
+  claim every kind: DiscountKind, code: Text {
+    if succeeds {
+      carried(items, kind, code)
+        == carried(old items, kind, code)
+          + worth_as(discount, (old items).map(priced => priced.item), kind, code)
+    }
+  }
+
+  claim every at in 0..items.size {
+    every share in items[at].shares {
+      (old items)[at].shares.has(share) or is_earned(share, items[at].item, [discount])
+    }
+  }
+
   is_earner = find_earners(items, discount)
   if discount.amount == 0 or not is_earner.has(true) { return }
 
@@ -51,6 +118,12 @@ fn spread(edit items: List<PricedItem>, discount: Discount) {
   amounts = Usd(discount.amount).split_by_weights(weights) else panic("an earner has a price")
 
   for at, amount in amounts {
+    invariant every kind: DiscountKind, code: Text {
+      carried(items, kind, code)
+        == carried(old items, kind, code)
+          + (if discount.kind == kind and discount.code == code { amounts[..at].sum() } else { 0 })
+    }
+
     if amount == 0 { continue }
     items[at].take_off(Share { kind: discount.kind, code: discount.code, amount })
   }

@@ -21,7 +21,12 @@ pub type Sale {
   pub readonly tax: Usd,
   pub readonly total: Usd,
   pub readonly tendered: Tendered,
+  pub readonly basket: ProofOnly<Basket>,
 }
+  // It has its basket's items and tax, and every discount that stands in that basket.
+  claim @items.map(priced => priced.item) == @basket.items and @tax == @basket.tax
+  claim discounts.carries(@items, @basket.discounts)
+  // It balances.
   claim @total == @items.sum(priced => priced.net) + @tax
   claim @total == @tendered.payments.sum(each => each.payment.amount) - @tendered.change
 
@@ -33,8 +38,22 @@ pub fn Sale.of(take receipt: Receipt, basket: Basket, take tendered: Tendered) -
     result.items.map(priced => priced.item) == basket.items and result.tendered == old tendered
   }
 
+  claim if succeeds { result.basket == basket and result.receipt == old receipt }
+
   claim if succeeds and result.tendered.payments.last() is some(last) {
     result.register == last.register
+  }
+
+  claim if succeeds and result.tendered.payments.is_empty() {
+    result.register == result.receipt.id.register
+  }
+
+  // A basket that can be priced is refused only if it's empty, or isn't paid for exactly.
+  claim if discounts.price_items(basket.items, basket.discounts) returns priced {
+    succeeds
+      == (priced.size > 0
+        and priced.sum(each => each.net) + basket.tax
+          == (old tendered).payments.sum(each => each.payment.amount) - (old tendered).change)
   }
 
   if basket.items.is_empty() { fail Refusal.no_items }
@@ -52,5 +71,5 @@ pub fn Sale.of(take receipt: Receipt, basket: Basket, take tendered: Tendered) -
     copy receipt.id.register
   }
 
-  Sale { receipt, register, items, tax: basket.tax, total, tendered }
+  Sale { receipt, register, items, tax: basket.tax, total, tendered, basket: proof_only(basket) }
 }
