@@ -23,7 +23,11 @@ pub type Drawer {
   pub readonly flow: CashFlow = CashFlow {},
   pub readonly counted: Usd? = none,
   pub readonly has_lost_lines: Bool = false,
+  pub readonly lines: ProofOnly<List<Entry>> = proof_only([]),  // those that needed it
 }
+  // A drawer holds the cash of its own lines, and they never run on into the next shift.
+  claim balance(@flow) == @lines.sum(line => cash_moved(line.event))
+  claim is_one_shift(@lines, @closed, @counted)
 
 pub fn Drawer.expected(self) -> Usd {
   claim result == balance(@flow)
@@ -40,8 +44,12 @@ pub fn follow(journal: Journal, edit findings: List<Finding>) -> List<Drawer> {
   claim result.sum(drawer => balance(drawer.flow))
     == journal.entries.sum(line => cash_moved(line.event))
 
+  // And that's the drawer of the shift that it moved in.
+  claim are_shifts(result, journal.entries)
+
   var drawers = List<Drawer>()
   for at, line in journal.entries {
+    invariant are_shifts(drawers, journal.entries[..at])
     invariant drawers.sum(drawer => balance(drawer.flow))
       == journal.entries[..at].sum(each => cash_moved(each.event))
 
@@ -54,13 +62,25 @@ pub fn follow(journal: Journal, edit findings: List<Finding>) -> List<Drawer> {
       drawers.push(Drawer { id: line.id, opened: line.time, has_lost_lines: true })
     }
 
+    spec before = drawers
+    spec last_at = drawers.size - 1
+    prove drawers.flat_map(drawer => drawer.lines)
+      == journal.entries[..at].filter(each => needs_drawer(each.event))
+    prove before == before[..last_at] + [before[last_at]]
+    prove before.flat_map(drawer => drawer.lines)
+      == before[..last_at].flat_map(drawer => drawer.lines) + before[last_at].lines
     drawers[drawers.size - 1].record(line)
+    prove drawers == before[..last_at] + [drawers[last_at]]
+    prove drawers.flat_map(drawer => drawer.lines)
+      == before[..last_at].flat_map(drawer => drawer.lines) + drawers[last_at].lines
   }
 
   drawers
 }
 
-fn needs_drawer(event: Event) -> Bool {
+pub fn needs_drawer(event: Event) -> Bool {
+  claim if cash_moved(event) != 0 or event is :drawer(:open(_) | :close(_)) { result }
+
   match event {
     :pay(payment) => payment.tender == :cash
     :cancel(refunds) | :post_void(_, refunds) => refunds.any(refund => refund.tender == :cash)
@@ -71,9 +91,12 @@ fn needs_drawer(event: Event) -> Bool {
 }
 
 fn Drawer.record(edit self, line: Entry) {
+  proved require @closed is none and (line.event is not :drawer(:open(_)) or @lines.is_empty())
   claim balance(@flow) == balance(old @flow) + cash_moved(line.event)
   claim if line.event is :training { self == old self }
+  claim @lines == if needs_drawer(line.event) { old @lines + [line] } else { old @lines }
 
+  @lines = proof_only(if needs_drawer(line.event) { @lines + [line] } else { @lines })
   match line.event {
     :pay(payment) => @flow.payments += cash_part(payment)
     :give_change(amount) => @flow.change += amount
@@ -123,4 +146,29 @@ spec fn cash_moved(event: Event) -> Usd {
       -refunds.sum(each => if each.tender is :cash { Usd(each.amount) } else { 0 })
     else => 0
   }
+}
+
+// An OPEN can only be the first of a drawer's lines, and a CLOSE the last.
+spec fn is_one_shift(lines: [Entry], closed: LocalTime?, counted: Usd?) -> Bool {
+  (every at in 1..lines.size {
+    lines[at].event is not :drawer(:open(_)) and lines[at - 1].event is not :drawer(:close(_))
+  })
+    and if lines.last() is some(last) and last.event is :drawer(:close(amount)) {
+      closed == last.time and counted == amount
+    } else {
+      closed is none and counted is none
+    }
+}
+
+// The drawers share out the lines that need one, in order, and with none left over. Each is named
+// for its first line, and lasts until it's closed or the next is opened.
+spec fn are_shifts(drawers: [Drawer], entries: [Entry]) -> Bool {
+  drawers.flat_map(drawer => drawer.lines) == entries.filter(line => needs_drawer(line.event))
+    and (every drawer in drawers {
+      drawer.lines.first() is some(first) and first.id == drawer.id and first.time == drawer.opened
+    })
+    and every at in 1..drawers.size {
+      drawers[at - 1].closed is not none
+        or (drawers[at].lines.first() is some(first) and first.event is :drawer(:open(_)))
+    }
 }

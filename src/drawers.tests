@@ -59,3 +59,25 @@ test "missing lines cast doubt on just their own drawer" {
   books = books_of(journal("R1", "OPEN 10.00; ?; CLOSE; OPEN 10.00"))
   expect books.drawers.map(drawer => drawer.has_lost_lines) == [true, false]
 }
+
+test "each shift's drawer has the cash of that shift, each kind under its own heading" {
+  books = books_of(
+    journal(
+      "R1",
+      "OPEN 10.00; BEGIN; SCAN A 9.00; PAY cash 1.00; CLOSE; OPEN 20.00; PAY cash 15.00; CHANGE 7.00;"
+        + "END; PAIDIN 0.40; PAIDOUT 0.05; DROP 2.00; OPEN 30.00; POSTVOID R1#2 cash 6.00 card 3.00",
+    )
+  )
+  expect books.drawers.map(drawer => drawer.flow) == [
+    CashFlow { float: 10.00, payments: 1.00 },
+    CashFlow {
+      float: 20.00,
+      payments: 15.00,
+      change: 7.00,
+      paid_in: 0.40,
+      paid_out: 0.05,
+      dropped: 2.00,
+    },
+    CashFlow { float: 30.00, refunds: 6.00 },
+  ]
+}
