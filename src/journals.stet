@@ -4,7 +4,8 @@ import ./entry { BadLine, Entry, LineId }
 import ./findings { Finding }
 
 // One register's lines in order, each of them once, with a `lost` entry wherever some are missing.
-pub data Journal { register: Text, entries: List<Entry> }
+pub type Journal { pub readonly register: Text, pub readonly entries: List<Entry> }
+  claim is_in_order(@entries) and every line in @entries { line.id.register == @register }
 
 pub data UnreadableLine { file: Text, line_number: Int, reason: BadLine }
 
@@ -12,10 +13,32 @@ pub type Collector {
   by_register: Map<Text, List<Entry>> = Map(),
   pub readonly unreadable: List<UnreadableLine> = [],
 }
+  claim every register, entries in @by_register {
+    every line in entries { line.id.register == register }
+  }
 
 pub fn Collector.new() -> Collector { Collector {} }
 
 pub fn Collector.add_line(edit self, file: Str, line_number: Int, bytes: [u8]) {
+  // A line that can be read is added to its own register's, and one that can't is listed.
+  spec text = bytes.utf8_lossy()
+  spec is_skipped = text.is_blank() or text.trim_start().starts_with("#")
+  claim every register: Text {
+    @lines_of(register)
+      == (old self).lines_of(register)
+        + if not is_skipped
+            and entry.parse(text) returns read_line
+            and read_line.id.register == register {
+              [read_line]
+            } else {
+              []
+            }
+  }
+
+  claim if not is_skipped and entry.parse(text) fails {
+    @unreadable.size == old @unreadable.size + 1
+  }
+
   // A stray byte in an item's description shouldn't cost a sale. Every other field is ASCII.
   line = bytes.utf8_lossy()
   if line.is_blank() or line.trim_start().starts_with("#") { return }
@@ -30,6 +53,14 @@ pub fn Collector.add_line(edit self, file: Str, line_number: Int, bytes: [u8]) {
 
 // Returns the journals in order of their registers' names.
 pub fn Collector.into_journals(take self, edit findings: List<Finding>) -> List<Journal> {
+  // Each register has one journal, which has the lines that were read for it.
+  claim result.all_distinct(journal => journal.register)
+  claim result.size == (old self).by_register.size
+  claim every journal in result { has_gaps_marked(journal.entries) }
+  claim every journal in result {
+    (old self).by_register.get(journal.register) is some(given) and has_just(journal.entries, given)
+  }
+
   var journals = List<Journal>()
   for register, entries in take @by_register {
     journals.push(Journal { register, entries: put_in_order(entries, edit findings) })
@@ -40,9 +71,27 @@ pub fn Collector.into_journals(take self, edit findings: List<Finding>) -> List<
 }
 
 fn put_in_order(take entries: List<Entry>, edit findings: List<Finding>) -> List<Entry> {
+  proved require every line in entries { line.id.register == entries[0].id.register }
+  claim is_in_order(result) and every line in result {
+    (old entries).size > 0 and line.id.register == (old entries)[0].id.register
+  }
+
+  claim has_just(result, old entries) and has_gaps_marked(result)
+
   entries.sort_by_int(each => each.id.number)
+  spec sorted = entries
   var ordered = List<Entry>()
-  for next in take entries {
+  for at, next in take entries {
+    invariant is_in_order(ordered)
+    invariant every line in ordered { line.id.register == sorted[0].id.register }
+    invariant if at == 0 {
+      ordered.size == 0
+    } else {
+      ordered.last() is some(last) and last.id == sorted[at - 1].id
+    }
+
+    invariant has_just(ordered, sorted[..at]) and has_gaps_marked(ordered)
+
     if edit ordered.last() is some(last) and last.id == next.id {
       if last != next and last.event is not :lost {
         findings.push(Finding { line: next.id, issue: :copies_differ })
@@ -62,4 +111,27 @@ fn put_in_order(take entries: List<Entry>, edit findings: List<Finding>) -> List
   }
 
   ordered
+}
+
+spec fn is_in_order(entries: [Entry]) -> Bool {
+  every later in 0..entries.size {
+    every at in 0..later { entries[at].id.number < entries[later].id.number }
+  }
+}
+
+// No line is made up, and none is left out unless a different one has its number.
+spec fn has_just(entries: [Entry], given: [Entry]) -> Bool {
+  (every line in entries { line.event is :lost or given.has(line) }) and every line in given {
+    entries.has(line) or any other in given { other.id == line.id and other != line }
+  }
+}
+
+spec fn has_gaps_marked(entries: [Entry]) -> Bool {
+  every at in 1..entries.size {
+    entries[at].id.number == entries[at - 1].id.number + 1 or entries[at - 1].event is :lost
+  }
+}
+
+spec fn Collector.lines_of(self, register: Text) -> [Entry] {
+  if @by_register.get(register) is some(entries) { entries } else { [] }
 }
