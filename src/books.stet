@@ -2,7 +2,7 @@
 import ./drawers { Drawer }
 import ./findings { Finding, Severity }
 import ./histories
-import ./journals { Collector, UnreadableLine }
+import ./journals { Collector, Journal, UnreadableLine, real_lines }
 import ./money { Usd }
 import ./post_voids
 import ./sale { Sale }
@@ -23,7 +23,54 @@ pub fn rebuild(take collector: Collector) -> Books {
   var findings = List<Finding>()
   unreadable = copy collector.unreadable
   all_journals = collector.into_journals(edit findings)
+  from_journals(all_journals, findings, unreadable)
+}
 
+// A training line's number has already shown that no line is missing there, which is its only use.
+fn from_journals(
+  take all_journals: List<Journal>,
+  take findings: List<Finding>,
+  take unreadable: List<UnreadableLine>,
+) -> Books {
+  tally(without_training(all_journals), findings, unreadable)
+}
+
+fn without_training(take all_journals: List<Journal>) -> List<Journal> {
+  claim result.size == (old all_journals).size
+  claim every at, journal in old all_journals {
+    result[at].register == journal.register and result[at].entries == real_lines(journal.entries)
+  }
+
+  var real = List<Journal>()
+  for journal in take all_journals { real.push(journal.without_training()) }
+  real
+}
+
+// Training lines can be put in or taken out anywhere, and the books are just the same.
+pub proof fn training_counts_for_nothing(
+  a: List<Journal>,
+  b: List<Journal>,
+  findings: List<Finding>,
+  unreadable: List<UnreadableLine>,
+) {
+  require a.size == b.size
+  require every at in 0..a.size {
+    a[at].register == b[at].register and real_lines(a[at].entries) == real_lines(b[at].entries)
+  }
+
+  claim if from_journals(a, findings, unreadable) returns one
+      and from_journals(b, findings, unreadable) returns other {
+    one == other
+  }
+
+  prove without_training(a) == without_training(b)
+}
+
+fn tally(
+  all_journals: [Journal],
+  take findings: List<Finding>,
+  take unreadable: List<UnreadableLine>,
+) -> Books {
   var all_transactions = all_journals.flat_map(journal => transactions.cut(journal))
   post_voids.apply(all_journals, edit all_transactions, edit findings)
 

@@ -192,3 +192,43 @@ test "a second refund, and one for an unknown sale, are reported" {
     == ["R1#1 post_voided", "R1#1 unexplained_money(-3.00)"]
   expect at_r1("POSTVOID R7#1 cash 3.00") == ["R1#1 nothing_to_post_void(R7#1, 3.00)"]
 }
+
+// All that's in the sales and the drawers, except for line numbers and times.
+fn figures(text: Str) -> List<Text> {
+  books = books_of(text)
+  books.sales.map(
+    sold => "{sold.register} {sold.items.map(each => (each.item, each.shares))} {sold.tax} {sold.tendered}"
+  )
+    + books.drawers.map(drawer => "{drawer.flow} {drawer.counted else -1} {drawer.has_lost_lines}")
+    + books.findings.map(finding => "{finding.issue}")
+}
+
+test "any training line, anywhere in a day, leaves it as it would be without that line" {
+  day: List<Text> = [
+    "BEGIN", "OPEN 10.00", "SCAN A 3.00", "OFFER X 1.00 A", "COUPON C 0.50", "TAX 0.10",
+    "PAY cash 2.00", "CHANGE 0.40", "END", "CLOSE 11.60",
+  ]
+  others: List<Text> = [
+    "VOID A 3.00",
+    "OFFER X 0.00",
+    "VOIDCOUPON C",
+    "SUSPEND",
+    "RESUME R1#1",
+    "CANCEL cash 2.00",
+    "POSTVOID R1#1 cash 1.60",
+    "RESTART",
+    "DROP 1.00",
+    "PAY in buttons",
+    "",
+  ]
+  expected = figures(journal("R1", day.join(";")))
+  expect expected.size == 2
+
+  for event in day + others {
+    for at in 0..=day.size {
+      var events = copy day
+      events.insert(at, "TRAINING {event}")
+      expect figures(journal("R1", events.join(";"))) == expected
+    }
+  }
+}

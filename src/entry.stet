@@ -70,6 +70,12 @@ pub table BadLine | message: Str {
 }
 
 pub fn parse(line: Str) -> Entry {
+  // A line is training just if its event begins with that word, whatever comes after it.
+  claim if succeeds {
+    line.word_list().size >= 4
+      and (result.event is :training) == (line.word_list()[3] == "TRAINING")
+  }
+
   words = line.words().list()
   if words.size < 4 { fail BadLine.too_short }
   time = parse_time(words[0])
@@ -77,6 +83,8 @@ pub fn parse(line: Str) -> Entry {
 }
 
 fn parse_event(words: [Str]) -> Event {
+  claim (succeeds and result is :training) == (words.size > 0 and words[0] == "TRAINING")
+
   match words {
     ["BEGIN"] => :begin
     ["RESUME", id] => :resume(parse_reference(id))

@@ -7,6 +7,17 @@ import ./findings { Finding }
 pub type Journal { pub readonly register: Text, pub readonly entries: List<Entry> }
   claim is_in_order(@entries) and every line in @entries { line.id.register == @register }
 
+pub fn Journal.without_training(take self) -> Journal {
+  claim result.register == old @register and result.entries == real_lines(old @entries)
+
+  @entries.retain(line => line.event is not :training)
+  self
+}
+
+pub spec fn real_lines(entries: [Entry]) -> [Entry] {
+  entries.filter(line => line.event is not :training)
+}
+
 pub data UnreadableLine { file: Text, line_number: Int, reason: BadLine }
 
 pub type Collector {
