@@ -1,6 +1,6 @@
 // All that's rebuilt from a store's journals.
 import ./drawers { Drawer }
-import ./findings { Finding, Severity }
+import ./findings { Finding, Severity, money_reported }
 import ./histories
 import ./journals { Collector, Journal, UnreadableLine, real_lines }
 import ./money { Usd }
@@ -32,6 +32,8 @@ fn from_journals(
   take findings: List<Finding>,
   take unreadable: List<UnreadableLine>,
 ) -> Books {
+  proved require money_reported(findings) == 0
+
   tally(without_training(all_journals), findings, unreadable)
 }
 
@@ -53,6 +55,7 @@ pub proof fn training_counts_for_nothing(
   findings: List<Finding>,
   unreadable: List<UnreadableLine>,
 ) {
+  require money_reported(findings) == 0
   require a.size == b.size
   require every at in 0..a.size {
     a[at].register == b[at].register and real_lines(a[at].entries) == real_lines(b[at].entries)
@@ -71,11 +74,29 @@ fn tally(
   take findings: List<Finding>,
   take unreadable: List<UnreadableLine>,
 ) -> Books {
+  proved require money_reported(findings) == 0
+
+  // Every cent that the registers took and didn't hand back is in a sale, or is reported.
+  claim result.sales.sum(sold => sold.total) + money_reported(result.findings)
+    == money_kept(all_journals)
+
+  // So the books only show no problems if the sales have all of it.
+  claim result.has_problems() or result.sales.sum(sold => sold.total) == money_kept(all_journals)
+
   var all_transactions = all_journals.flat_map(journal => transactions.cut(journal))
+  prove all_transactions.sum(each => transactions.kept(each)) == all_journals.sum(
+    journal => journal.entries.sum(line => transactions.money_taken(line.event))
+  )
   post_voids.apply(all_journals, edit all_transactions, edit findings)
 
   var sales = List<Sale>()
-  for history in histories.link(all_transactions) {
+  all_histories = histories.link(all_transactions)
+  for at, history in all_histories {
+    invariant sales.sum(sold => sold.total)
+        + money_reported(findings)
+        + all_histories[at..].sum(each => each.kept())
+      == money_kept(all_journals)
+
     if settle.settle(history, edit findings) is some(sold) { sales.push(sold) }
   }
 
@@ -84,7 +105,6 @@ fn tally(
 
   sales.sort_by(sold => sold.receipt)
   findings.sort_by(finding => finding.line)
-  findings.dedup()  // A basket that was resumed twice has its first part replayed twice.
   Books { sales, drawers: all_drawers, findings, unreadable }
 }
 
@@ -95,6 +115,14 @@ pub fn Books.has_problems(self) -> Bool {
 pub fn Books.sales_total(self) -> Usd { @sales.sum(sold => sold.total) }
 
 pub fn Books.remarks(self) -> List<Remark> {
+  // No finding is left out, or made to look less serious.
+  claim result.size == @unreadable.size + @findings.size
+  claim every at, finding in @findings {
+    remark = result[@unreadable.size + at]
+    (remark.severity, remark.place, remark.message)
+      == (finding.issue.severity(), "{finding.line}", finding.issue.message())
+  }
+
   unreadable = @unreadable.map(line => Remark {
     severity: :problem,
     place: "{line.file}:{line.line_number}",
@@ -106,4 +134,11 @@ pub fn Books.remarks(self) -> List<Remark> {
     place: "{finding.line}",
     message: finding.issue.message(),
   })
+}
+
+spec fn money_kept(all_journals: [Journal]) -> Usd {
+  all_journals.sum(journal => journal.entries.sum(line => transactions.money_taken(line.event)))
+    - all_journals.sum(
+      journal => journal.entries.sum(line => post_voids.money_refunded(line.event))
+    )
 }

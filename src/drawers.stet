@@ -1,7 +1,7 @@
 // The cash to expect in each drawer. It's worked out from one register's lines alone, because cash
 // stays where it was put, whatever becomes of the basket.
 import ./entry { DrawerEvent, Entry, Event, LineId, LocalTime }
-import ./findings { Finding }
+import ./findings { Finding, money_reported }
 import ./journals { Journal }
 import ./money { Payment, Usd }
 
@@ -46,6 +46,8 @@ pub fn follow(journal: Journal, edit findings: List<Finding>) -> List<Drawer> {
 
   // And that's the drawer of the shift that it moved in.
   claim are_shifts(result, journal.entries)
+
+  claim money_reported(findings) == money_reported(old findings)
 
   var drawers = List<Drawer>()
   for at, line in journal.entries {

@@ -27,6 +27,8 @@ pub type Issue =
 pub data Finding { line: LineId, issue: Issue }
 
 pub fn Issue.severity(self) -> Severity {
+  claim if money_in(self) != 0 { result == :problem }
+
   match self {
     :unfinished | :cut_off | :recovered | :never_resumed | :refused(:no_items) => :note
     :canceled | :post_voided => :note
@@ -58,5 +60,19 @@ pub fn Issue.message(self) -> Text {
     :refused(:unbalanced(total, paid)) => "no sale: it comes to {total}, but {paid} was paid"
     :unexplained_money(amount) if amount < 0 => "{-amount} too much was handed back"
     :unexplained_money(amount) => "{amount} was taken that belongs to no sale"
+  }
+}
+
+// The money that these findings say was taken, less what they say was handed back, outside any
+// sale.
+pub spec fn money_reported(findings: [Finding]) -> Usd {
+  findings.sum(finding => money_in(finding.issue))
+}
+
+pub spec fn money_in(issue: Issue) -> Usd {
+  match issue {
+    :unexplained_money(amount) => amount
+    :nothing_to_post_void(_, refunded) => -refunded
+    else => 0
   }
 }

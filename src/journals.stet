@@ -1,7 +1,7 @@
 // Gathers lines from any number of files into one journal for each register. Lines are ordered by
 // their numbers and never by their times, since a register's clock can be wrong or be set back.
 import ./entry { BadLine, Entry, LineId }
-import ./findings { Finding }
+import ./findings { Finding, money_reported }
 
 // One register's lines in order, each of them once, with a `lost` entry wherever some are missing.
 pub type Journal { pub readonly register: Text, pub readonly entries: List<Entry> }
@@ -72,6 +72,8 @@ pub fn Collector.into_journals(take self, edit findings: List<Finding>) -> List<
     (old self).by_register.get(journal.register) is some(given) and has_just(journal.entries, given)
   }
 
+  claim money_reported(findings) == money_reported(old findings)
+
   var journals = List<Journal>()
   for register, entries in take @by_register {
     journals.push(Journal { register, entries: put_in_order(entries, edit findings) })
@@ -88,6 +90,7 @@ fn put_in_order(take entries: List<Entry>, edit findings: List<Finding>) -> List
   }
 
   claim has_just(result, old entries) and has_gaps_marked(result)
+  claim money_reported(findings) == money_reported(old findings)
 
   entries.sort_by_int(each => each.id.number)
   spec sorted = entries

@@ -1,11 +1,17 @@
 // Cancels transactions after the fact. A POSTVOID may come from any register.
-import ./entry { LineId }
-import ./findings { Finding }
+import ./entry { Event, LineId }
+import ./findings { Finding, money_reported }
 import ./journals { Journal }
-import ./money
-import ./transactions { Transaction }
+import ./money { Usd }
+import ./transactions { Transaction, kept }
 
 pub fn apply(all_journals: [Journal], edit all: List<Transaction>, edit findings: List<Finding>) {
+  // Each refund is taken off a transaction's money, or is reported.
+  claim all.sum(each => kept(each)) + money_reported(findings)
+    == (old all).sum(each => kept(each))
+      + money_reported(old findings)
+      - all_journals.sum(journal => journal.entries.sum(line => money_refunded(line.event)))
+
   var positions = Map<LineId, Size>()
   for at, transaction in all { positions[transaction.id] = at }
 
@@ -23,4 +29,8 @@ pub fn apply(all_journals: [Journal], edit all: List<Transaction>, edit findings
       }
     }
   }
+}
+
+pub spec fn money_refunded(event: Event) -> Usd {
+  if event is :post_void(_, refunds) { refunds.sum(refund => Usd(refund.amount)) } else { 0 }
 }

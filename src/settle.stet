@@ -1,17 +1,25 @@
 // Decides whether a basket was sold, and accounts for its money.
 import ./basket { Basket }
-import ./findings { Finding, Issue }
+import ./entry { LineId }
+import ./findings { Finding, Issue, money_in, money_reported }
 import ./histories { History }
 import ./sale { PaymentAt, Receipt, Sale, Tendered }
 import ./transactions { Transaction }
 
 // A basket makes one sale at most, however many times it was resumed and paid for.
 pub fn settle(history: History, edit findings: List<Finding>) -> Sale? {
+  // What the basket took and didn't hand back is its sale's total, and any difference is reported.
+  claim history.kept()
+    == (result?.total else 0) + money_reported(findings) - money_reported(old findings)
+
   var sold: Sale? = none
+  var unmatched_voids = Set<LineId>()  // A part that was resumed twice is replayed twice.
   for end in history.ends().sorted_by(at => precedence(history.transaction(at))) {
+    invariant money_reported(findings) == money_reported(old findings)
+
     last = history.transaction(end)
     line = last.id
-    candidate = replay(history, end, edit findings) catch issue {
+    candidate = replay(history, end, edit unmatched_voids) catch issue {
       findings.push(Finding { line, issue })
       continue
     }
@@ -22,6 +30,12 @@ pub fn settle(history: History, edit findings: List<Finding>) -> Sale? {
       sold = candidate
       if last.ending is :restarted { findings.push(Finding { line, issue: :recovered }) }
     }
+  }
+
+  for line in unmatched_voids {
+    invariant money_reported(findings) == money_reported(old findings)
+
+    findings.push(Finding { line, issue: :unmatched_void })
   }
 
   unexplained = history.money_kept() - (sold?.total else 0)
@@ -41,7 +55,9 @@ fn precedence(last: Transaction) -> (Bool, Receipt) {
 }
 
 // Rings up the basket from its first transaction to `end`. Fails with the reason if that's no sale.
-fn replay(history: History, end: Size, edit findings: List<Finding>) -> Sale {
+fn replay(history: History, end: Size, edit unmatched_voids: Set<LineId>) -> Sale {
+  claim if fails issue { money_in(issue) == 0 }
+
   last = history.transaction(end)
   path = history.path_to(end)
   if path.any(at => history.transaction(at).is_post_voided) { fail Issue.post_voided }
@@ -57,9 +73,7 @@ fn replay(history: History, end: Size, edit findings: List<Finding>) -> Sale {
     if transaction.has_lost_lines { fail Issue.incomplete }
 
     for step in transaction.steps {
-      if not contents.apply(step.change) {
-        findings.push(Finding { line: step.line, issue: :unmatched_void })
-      }
+      if not contents.apply(step.change) { _ = unmatched_voids.add(step.line) }
     }
 
     for payment in transaction.payments {

@@ -1,6 +1,6 @@
 // Cuts a register's journal into transactions. A transaction is all that one register did with one
 // basket at one go.
-import ./entry { Change, Entry, LineId, LocalTime }
+import ./entry { Change, Entry, Event, LineId, LocalTime }
 import ./journals { Journal }
 import ./money { Payment, Usd }
 
@@ -33,11 +33,23 @@ pub data Transaction {
   has_lost_lines: Bool = false,
 }
 
-pub fn Transaction.money_kept(self) -> Usd { money.total(@payments) - @change_given - @refunded }
+pub fn Transaction.money_kept(self) -> Usd {
+  claim result == kept(self)
+
+  money.total(@payments) - @change_given - @refunded
+}
 
 pub fn cut(journal: Journal) -> List<Transaction> {
+  // Every payment, all change and every CANCEL's refund is in just one transaction.
+  claim result.sum(each => kept(each)) == journal.entries.sum(line => money_taken(line.event))
+
   var cutter = Cutter {}
-  for each in journal.entries { cutter.follow(each) }
+  for at, each in journal.entries {
+    invariant cutter.money() == journal.entries[..at].sum(line => money_taken(line.event))
+
+    cutter.follow(each)
+  }
+
   cutter.close(:unfinished)
   cutter.closed
 }
@@ -46,6 +58,7 @@ type Cutter { open: Transaction? = none, closed: List<Transaction> = [] }
 
 fn Cutter.follow(edit self, line: Entry) {
   claim if line.event is :training { self == old self }
+  claim @money() == (old self).money() + money_taken(line.event)
 
   match line.event {
     :begin => @start(line, :fresh)
@@ -86,4 +99,25 @@ fn Cutter.close_at(edit self, line: Entry, ending: Ending) {
 
 fn Cutter.close(edit self, ending: Ending) {
   if @open.take() is some(open) { @closed.push(Transaction { ..open, ending }) }
+}
+
+// What a line takes from a customer in any tender, less what it hands back. A POSTVOID belongs to
+// no transaction.
+pub spec fn money_taken(event: Event) -> Usd {
+  match event {
+    :pay(payment) => payment.amount
+    :give_change(amount) => -Usd(amount)
+    :cancel(refunds) => -refunds.sum(refund => Usd(refund.amount))
+    else => 0
+  }
+}
+
+pub spec fn kept(transaction: Transaction) -> Usd {
+  transaction.payments.sum(payment => Usd(payment.amount))
+    - transaction.change_given
+    - transaction.refunded
+}
+
+spec fn Cutter.money(self) -> Usd {
+  @closed.sum(each => kept(each)) + if @open is some(open) { kept(open) } else { 0 }
 }
