@@ -9,9 +9,11 @@ data Part { transaction: Transaction, parent: Size?, is_resumed: Bool }
 
 // Every transaction of one basket. It's a tree, since a suspended basket can be resumed twice.
 pub type History { parts: List<Part> }
+  claim is_tree(@parts)
 
 // Puts each transaction in exactly one history.
 pub fn link(take all: List<Transaction>) -> List<History> {
+  claim is_permutation(transactions_in(result), old all)
   claim result.sum(history => history.kept()) == (old all).sum(each => kept(each))
 
   resumable =
@@ -19,6 +21,11 @@ pub fn link(take all: List<Transaction>) -> List<History> {
   var resumed_by = Map<LineId, List<Size>>(), firsts = List<Size>(), others = List<Size>()
   for at, transaction in all {
     invariant every done in 0..at { firsts.has(done) or others.has(done) }
+    invariant every id, positions in resumed_by {
+      every each in positions {
+        all.get(each) is some(resumer) and resumer.start == :resumes(id)
+      }
+    }
 
     if transaction.start is :resumes(id) and resumable.has(id) {
       resumed_by.get_or_insert(id, []).push(at)
@@ -30,7 +37,6 @@ pub fn link(take all: List<Transaction>) -> List<History> {
 
   var unlinked = List<Transaction?>()
   for transaction in take all { unlinked.push(transaction) }
-  prove money_left(unlinked) == (old all).sum(each => kept(each))
   prove every at in 0..unlinked.size { (firsts + others).has(at) }
 
   // The others have all been taken by their turn, unless damaged journals resume in a circle.
@@ -38,14 +44,23 @@ pub fn link(take all: List<Transaction>) -> List<History> {
   turns = firsts + others
   for turn, at in turns {
     invariant unlinked.size == (old all).size
-    invariant histories.sum(history => history.kept()) + money_left(unlinked)
-      == (old all).sum(each => kept(each))
+    invariant every each in 0..unlinked.size {
+      unlinked[each] is none or unlinked[each] == (old all)[each]
+    }
+
+    invariant every each: Transaction {
+      transactions_in(histories).count_of(each) + times_left(unlinked, each)
+        == (old all).count_of(each)
+    }
+
     invariant every done in 0..turn { unlinked.get(turns[done]) is some(slot) and slot is none }
 
     if unlinked[at].take() is some(first) { histories.push(grow(first, resumed_by, edit unlinked)) }
   }
 
   prove every slot in unlinked { slot is none }
+  prove is_permutation(transactions_in(histories), old all)
+  proof money_adds_up(histories)
   histories
 }
 
@@ -54,15 +69,25 @@ fn grow(
   resumed_by: Map<LineId, List<Size>>,
   edit unlinked: List<Transaction?>,
 ) -> History {
-  claim result.kept() + money_left(unlinked) == kept(old first) + money_left(old unlinked)
+  proved require every id, positions in resumed_by {
+    every at in positions {
+      if unlinked.get(at) is some(some(resumer)) { resumer.start == :resumes(id) }
+    }
+  }
+
+  claim are_moved(result.parts, old first, old unlinked, unlinked)
   claim unlinked.size == old unlinked.size
   claim every at in 0..unlinked.size { unlinked[at] is none or unlinked[at] == (old unlinked)[at] }
 
   var parts: List<Part> = [Part { transaction: first, parent: none, is_resumed: false }]
   var parent = 0
   while parent < parts.size {
+    invariant are_moved(parts, old first, old unlinked, unlinked)
+
     if resumed_by.get(parts[parent].transaction.id) is some(positions) {
       for at in positions {
+        invariant are_moved(parts, old first, old unlinked, unlinked)
+
         transaction = unlinked[at].take() else continue
         parts[parent].is_resumed = true
         parts.push(Part { transaction, parent, is_resumed: false })
@@ -89,6 +114,12 @@ pub fn History.ends(self) -> List<Size> {
 
 // The positions of the transactions from the basket's first to this one.
 pub fn History.path_to(self, end: Size) -> List<Size> {
+  claim result.size > 0 and result[0] == 0 and result[result.size - 1] == end
+  claim every at in result { at < @transactions().size }
+  claim every at in 1..result.size {
+    @transactions()[result[at]].start == :resumes(@transactions()[result[at - 1]].id)
+  }
+
   var path: List<Size> = [end], at = end
   while @parts[at].parent is some(parent) {
     path.push(parent)
@@ -105,8 +136,42 @@ pub fn History.money_kept(self) -> Usd {
   @parts.sum(part => part.transaction.money_kept())
 }
 
-pub spec fn History.kept(self) -> Usd { @parts.sum(part => kept(part.transaction)) }
+pub spec fn History.kept(self) -> Usd { @transactions().sum(each => kept(each)) }
 
-spec fn money_left(unlinked: [Transaction?]) -> Usd {
-  unlinked.sum(slot => if slot is some(each) { kept(each) } else { 0 })
+pub spec fn History.transactions(self) -> [Transaction] { @parts.map(part => part.transaction) }
+
+pub spec fn transactions_in(all: [History]) -> [Transaction] {
+  all.flat_map(history => history.transactions())
+}
+
+// The parts are `first`, and just what has been taken from among the unlinked.
+spec fn are_moved(
+  parts: [Part],
+  first: Transaction,
+  before: [Transaction?],
+  after: [Transaction?],
+) -> Bool {
+  every each: Transaction {
+    parts.map(part => part.transaction).count_of(each) + times_left(after, each)
+      == [first].count_of(each) + times_left(before, each)
+  }
+}
+
+spec fn times_left(unlinked: [Transaction?], transaction: Transaction) -> Int {
+  unlinked.count(slot => slot == transaction)
+}
+
+// Every part but the first names an earlier one in its RESUME.
+spec fn is_tree(parts: [Part]) -> Bool {
+  parts.size > 0 and parts[0].parent is none and every at in 1..parts.size {
+    parts[at].parent is some(parent)
+      and parent < at
+      and parts[at].transaction.start == :resumes(parts[parent].transaction.id)
+  }
+}
+
+proof fn money_adds_up(all: [History]) {
+  claim all.sum(history => history.kept()) == transactions_in(all).sum(each => kept(each))
+
+  if all.size > 0 { money_adds_up(all[..all.size - 1]) }
 }
