@@ -3,6 +3,7 @@ import ./basket { Basket }
 import ./discounts { PricedItem }
 import ./entry { LineId, LocalTime }
 import ./money { Payment, Usd }
+import ./transactions { Transaction }
 
 // The transaction that finished a sale, and when it did.
 pub data Receipt { time: LocalTime, id: LineId }
@@ -22,6 +23,7 @@ pub type Sale {
   pub readonly total: Usd,
   pub readonly tendered: Tendered,
   pub readonly basket: ProofOnly<Basket>,
+  pub readonly parts: ProofOnly<List<Transaction>>,  // the transactions that it was rung up in
 }
   // It has its basket's items and tax, and every discount that stands in that basket.
   claim @items.map(priced => priced.item) == @basket.items and @tax == @basket.tax
@@ -33,12 +35,19 @@ pub type Sale {
 // Why a basket can't be a sale.
 pub type Refusal = no_items | discount_too_large(code: Text) | unbalanced(total: Usd, paid: Usd)
 
-pub fn Sale.of(take receipt: Receipt, basket: Basket, take tendered: Tendered) -> Sale {
+pub fn Sale.of(
+  take receipt: Receipt,
+  basket: Basket,
+  take tendered: Tendered,
+  parts: ProofOnly<List<Transaction>>,
+) -> Sale {
   claim if succeeds {
     result.items.map(priced => priced.item) == basket.items and result.tendered == old tendered
   }
 
-  claim if succeeds { result.basket == basket and result.receipt == old receipt }
+  claim if succeeds {
+    result.basket == basket and result.parts == parts and result.receipt == old receipt
+  }
 
   claim if succeeds and result.tendered.payments.last() is some(last) {
     result.register == last.register
@@ -71,5 +80,14 @@ pub fn Sale.of(take receipt: Receipt, basket: Basket, take tendered: Tendered) -
     copy receipt.id.register
   }
 
-  Sale { receipt, register, items, tax: basket.tax, total, tendered, basket: proof_only(basket) }
+  Sale {
+    receipt,
+    register,
+    items,
+    tax: basket.tax,
+    total,
+    tendered,
+    basket: proof_only(basket),
+    parts,
+  }
 }

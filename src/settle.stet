@@ -1,6 +1,6 @@
 // Decides whether a basket was sold, and accounts for its money.
 import ./basket { Basket }
-import ./entry { LineId }
+import ./entry { Change, LineId }
 import ./findings { Finding, Issue, money_in, money_reported }
 import ./histories { History }
 import ./sale { PaymentAt, Receipt, Sale, Tendered }
@@ -11,6 +11,8 @@ pub fn settle(history: History, edit findings: List<Finding>) -> Sale? {
   // What the basket took and didn't hand back is its sale's total, and any difference is reported.
   claim history.kept()
     == (result?.total else 0) + money_reported(findings) - money_reported(old findings)
+
+  claim if result is some(made) { is_rung_up(made) and is_from(made, history) }
 
   var sold: Sale? = none
   var unmatched_voids = Set<LineId>()  // A part that was resumed twice is replayed twice.
@@ -57,6 +59,7 @@ fn precedence(last: Transaction) -> (Bool, Receipt) {
 // Rings up the basket from its first transaction to `end`. Fails with the reason if that's no sale.
 fn replay(history: History, end: Size, edit unmatched_voids: Set<LineId>) -> Sale {
   claim if fails issue { money_in(issue) == 0 }
+  claim if succeeds { is_rung_up(result) and is_from(result, history) }
 
   last = history.transaction(end)
   path = history.path_to(end)
@@ -65,7 +68,13 @@ fn replay(history: History, end: Size, edit unmatched_voids: Set<LineId>) -> Sal
   if ending_issue(last) is some(issue) { fail issue }
 
   var contents = Basket(), tendered = Tendered {}
-  for at in path {
+  spec parts = path.map(at => history.transactions()[at])
+  for done, at in path {
+    invariant contents.changes == changes_in(parts[..done])
+    invariant tendered.payments == payments_in(parts[..done])
+    invariant tendered.change == parts[..done].sum(part => part.change_given)
+    invariant every part in parts[..done] { not part.has_lost_lines }
+
     transaction = history.transaction(at)
 
     // Even if what's left balances, the missing lines could have held more items, or a
@@ -76,14 +85,22 @@ fn replay(history: History, end: Size, edit unmatched_voids: Set<LineId>) -> Sal
       if not contents.apply(step.change) { _ = unmatched_voids.add(step.line) }
     }
 
-    for payment in transaction.payments {
+    for paid, payment in transaction.payments {
+      invariant tendered.payments
+        == payments_in(parts[..done]) + transaction.payments[..paid].map(each => PaymentAt {
+          register: transaction.id.register,
+          payment: each,
+        })
+
       tendered.payments.push(PaymentAt { register: transaction.id.register, payment })
     }
 
     tendered.change += transaction.change_given
   }
 
-  Sale.of(receipt_of(last), contents, tendered) catch refusal { fail Issue.refused(refusal) }
+  Sale.of(receipt_of(last), contents, tendered, proof_only(parts)) catch refusal {
+    fail Issue.refused(refusal)
+  }
 }
 
 fn start_issue(first: Transaction) -> Issue? {
@@ -106,3 +123,36 @@ fn ending_issue(last: Transaction) -> Issue? {
 }
 
 fn receipt_of(last: Transaction) -> Receipt { Receipt { time: last.last_time, id: last.id } }
+
+// A sale is one whole basket, and nothing else.
+pub spec fn is_rung_up(sold: Sale) -> Bool {
+  is_whole_basket(sold.parts)
+    and sold.receipt.id == sold.parts[sold.parts.size - 1].id
+    and sold.basket.changes == changes_in(sold.parts)
+    and sold.tendered.payments == payments_in(sold.parts)
+    and sold.tendered.change == sold.parts.sum(part => part.change_given)
+}
+
+// The first part is a BEGIN, each other resumes the one before it, and the last ends in a sale.
+spec fn is_whole_basket(parts: [Transaction]) -> Bool {
+  parts.size > 0
+    and parts[0].start == :fresh
+    and (every at in 1..parts.size { parts[at].start == :resumes(parts[at - 1].id) })
+    and parts[parts.size - 1].ending is :finished | :restarted
+    and every part in parts { not part.is_post_voided and not part.has_lost_lines }
+}
+
+spec fn changes_in(parts: [Transaction]) -> [Change] {
+  parts.flat_map(part => part.steps.map(step => step.change))
+}
+
+spec fn payments_in(parts: [Transaction]) -> [PaymentAt] {
+  parts.flat_map(part => part.payments.map(payment => PaymentAt {
+    register: part.id.register,
+    payment,
+  }))
+}
+
+spec fn is_from(sold: Sale, history: History) -> Bool {
+  every part in sold.parts { history.transactions().has(part) }
+}
