@@ -1,5 +1,6 @@
 // All that's rebuilt from a store's journals.
 import ./drawers { Drawer }
+import ./entry { LineId }
 import ./findings { Finding, Severity, money_reported }
 import ./histories
 import ./journals { Collector, Journal, UnreadableLine, real_lines }
@@ -7,7 +8,7 @@ import ./money { Usd }
 import ./post_voids
 import ./sale { Sale }
 import ./settle
-import ./transactions
+import ./transactions { Transaction }
 
 pub data Books {
   sales: List<Sale>,        // in order of time
@@ -33,6 +34,7 @@ fn from_journals(
   take unreadable: List<UnreadableLine>,
 ) -> Books {
   proved require money_reported(findings) == 0
+  proved require all_journals.all_distinct(journal => journal.register)
 
   tally(without_training(all_journals), findings, unreadable)
 }
@@ -56,7 +58,7 @@ pub proof fn training_counts_for_nothing(
   unreadable: List<UnreadableLine>,
 ) {
   require money_reported(findings) == 0
-  require a.size == b.size
+  require a.size == b.size and a.all_distinct(journal => journal.register)
   require every at in 0..a.size {
     a[at].register == b[at].register and real_lines(a[at].entries) == real_lines(b[at].entries)
   }
@@ -75,6 +77,15 @@ fn tally(
   take unreadable: List<UnreadableLine>,
 ) -> Books {
   proved require money_reported(findings) == 0
+  proved require all_journals.all_distinct(journal => journal.register)
+
+  // A basket counts once. Each sale goes back to a BEGIN in the journals, by the RESUMEs that are
+  // there, and no two sales share that BEGIN or any other transaction.
+  claim every sold in result.sales {
+    settle.is_rung_up(sold) and every part in sold.parts { is_in(part, all_journals) }
+  }
+
+  claim every id: LineId { result.sales.count(sold => has_part(sold, id)) <= 1 }
 
   // Every cent that the registers took and didn't hand back is in a sale, or is reported.
   claim result.sales.sum(sold => sold.total) + money_reported(result.findings)
@@ -87,17 +98,51 @@ fn tally(
   prove all_transactions.sum(each => transactions.kept(each)) == all_journals.sum(
     journal => journal.entries.sum(line => transactions.money_taken(line.event))
   )
+  prove every id: LineId {
+    all_transactions.count(each => each.id == id)
+      <= all_journals.sum(journal => journal.entries.count(line => line.id == id))
+  }
+
+  prove every id: LineId { all_transactions.count(each => each.id == id) <= 1 } by {
+    journals.ids_are_unique(all_journals, id)
+  }
+
+  prove every each in all_transactions { is_in(each, all_journals) }
   post_voids.apply(all_journals, edit all_transactions, edit findings)
+  prove every id: LineId { all_transactions.count(each => each.id == id) <= 1 }
+  prove every each in all_transactions { is_in(each, all_journals) }
 
   var sales = List<Sale>()
   all_histories = histories.link(all_transactions)
+  prove every history in all_histories {
+    every each in history.transactions() { is_in(each, all_journals) }
+  }
+
   for at, history in all_histories {
+    invariant every sold in sales {
+      settle.is_rung_up(sold) and every part in sold.parts { is_in(part, all_journals) }
+    }
+
+    invariant every id: LineId {
+      sales.count(sold => has_part(sold, id))
+          + histories.transactions_in(all_histories[at..]).count(each => each.id == id)
+        <= 1
+    }
+
     invariant sales.sum(sold => sold.total)
         + money_reported(findings)
         + all_histories[at..].sum(each => each.kept())
       == money_kept(all_journals)
 
-    if settle.settle(history, edit findings) is some(sold) { sales.push(sold) }
+    prove histories.transactions_in(all_histories[at..])
+      == history.transactions() + histories.transactions_in(all_histories[at + 1..])
+    if settle.settle(history, edit findings) is some(sold) {
+      prove every id: LineId {
+        if has_part(sold, id) { history.transactions().count(each => each.id == id) >= 1 }
+      }
+
+      sales.push(sold)
+    }
   }
 
   var all_drawers = List<Drawer>()
@@ -141,4 +186,10 @@ spec fn money_kept(all_journals: [Journal]) -> Usd {
     - all_journals.sum(
       journal => journal.entries.sum(line => post_voids.money_refunded(line.event))
     )
+}
+
+spec fn has_part(sold: Sale, id: LineId) -> Bool { sold.parts.any(part => part.id == id) }
+
+spec fn is_in(part: Transaction, all_journals: [Journal]) -> Bool {
+  any journal in all_journals { transactions.starts_in(part.id, part.start, journal.entries) }
 }

@@ -149,3 +149,15 @@ spec fn has_gaps_marked(entries: [Entry]) -> Bool {
 spec fn Collector.lines_of(self, register: Text) -> [Entry] {
   if @by_register.get(register) is some(entries) { entries } else { [] }
 }
+
+pub proof fn ids_are_unique(all: [Journal], id: LineId) {
+  require all.all_distinct(journal => journal.register)
+  claim all.sum(journal => journal.entries.count(line => line.id == id))
+    <= if all.any(journal => journal.register == id.register) { 1 } else { 0 }
+
+  if all.last() is some(last) {
+    ids_are_unique(all[..all.size - 1], id)
+    prove last.entries.count(line => line.id == id)
+      <= if last.register == id.register { 1 } else { 0 }
+  }
+}

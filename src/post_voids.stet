@@ -12,6 +12,15 @@ pub fn apply(all_journals: [Journal], edit all: List<Transaction>, edit findings
       + money_reported(old findings)
       - all_journals.sum(journal => journal.entries.sum(line => money_refunded(line.event)))
 
+  claim all.size == old all.size
+  claim every at, each in all {
+    each == Transaction {
+      ..(old all)[at],
+      is_post_voided: each.is_post_voided,
+      refunded: each.refunded,
+    }
+  }
+
   var positions = Map<LineId, Size>()
   for at, transaction in all { positions[transaction.id] = at }
 

@@ -43,9 +43,29 @@ pub fn cut(journal: Journal) -> List<Transaction> {
   // Every payment, all change and every CANCEL's refund is in just one transaction.
   claim result.sum(each => kept(each)) == journal.entries.sum(line => money_taken(line.event))
 
+  // Each is named for a line of its own, which says how it starts.
+  claim every id: LineId {
+    result.count(each => each.id == id) <= journal.entries.count(line => line.id == id)
+  }
+
+  claim every each in result { starts_in(each.id, each.start, journal.entries) }
+
+  // Whatever was rung up is in just one of them, in order.
+  claim result.flat_map(each => each.steps) == journal.entries.flat_map(line => steps_in(line))
+
   var cutter = Cutter {}
   for at, each in journal.entries {
     invariant cutter.money() == journal.entries[..at].sum(line => money_taken(line.event))
+    invariant every id: LineId {
+      cutter.all().count(cut_out => cut_out.id == id)
+        <= journal.entries[..at].count(line => line.id == id)
+    }
+
+    invariant every cut_out in cutter.all() {
+      starts_in(cut_out.id, cut_out.start, journal.entries)
+    }
+
+    invariant cutter.steps() == journal.entries[..at].flat_map(line => steps_in(line))
 
     cutter.follow(each)
   }
@@ -59,6 +79,16 @@ type Cutter { open: Transaction? = none, closed: List<Transaction> = [] }
 fn Cutter.follow(edit self, line: Entry) {
   claim if line.event is :training { self == old self }
   claim @money() == (old self).money() + money_taken(line.event)
+  claim @steps() == (old self).steps() + steps_in(line)
+  claim every id: LineId {
+    @all().count(each => each.id == id)
+      <= (old self).all().count(each => each.id == id) + if line.id == id { 1 } else { 0 }
+  }
+
+  claim every each in @all() {
+    (each.id, each.start) == (line.id, start_at(line.event))
+      or any was in (old self).all() { (each.id, each.start) == (was.id, was.start) }
+  }
 
   match line.event {
     :begin => @start(line, :fresh)
@@ -120,4 +150,28 @@ pub spec fn kept(transaction: Transaction) -> Usd {
 
 spec fn Cutter.money(self) -> Usd {
   @closed.sum(each => kept(each)) + if @open is some(open) { kept(open) } else { 0 }
+}
+
+pub spec fn starts_in(id: LineId, start: Start, entries: [Entry]) -> Bool {
+  any line in entries { line.id == id and start == start_at(line.event) }
+}
+
+spec fn start_at(event: Event) -> Start {
+  match event {
+    :begin => :fresh
+    :resume(id) => :resumes(id)
+    else => :unknown
+  }
+}
+
+spec fn steps_in(line: Entry) -> [Step] {
+  if line.event is :ring(change) { [Step { line: line.id, change }] } else { [] }
+}
+
+spec fn Cutter.all(self) -> [Transaction] {
+  if @open is some(open) { @closed + [open] } else { @closed }
+}
+
+spec fn Cutter.steps(self) -> [Step] {
+  @closed.flat_map(each => each.steps) + if @open is some(open) { open.steps } else { [] }
 }
