@@ -94,6 +94,11 @@ fn tally(
   // So the books only show no problems if the sales have all of it.
   claim result.has_problems() or result.sales.sum(sold => sold.total) == money_kept(all_journals)
 
+  // Every line that moves cash is in just one of the store's drawers.
+  claim result.drawers.flat_map(drawer => drawer.lines) == all_journals.flat_map(
+    journal => journal.entries.filter(line => drawers.needs_drawer(line.event))
+  )
+
   var all_transactions = all_journals.flat_map(journal => transactions.cut(journal))
   prove all_transactions.sum(each => transactions.kept(each)) == all_journals.sum(
     journal => journal.entries.sum(line => transactions.money_taken(line.event))
@@ -146,7 +151,13 @@ fn tally(
   }
 
   var all_drawers = List<Drawer>()
-  for journal in all_journals { all_drawers.append(drawers.follow(journal, edit findings)) }
+  for at, journal in all_journals {
+    invariant all_drawers.flat_map(drawer => drawer.lines) == all_journals[..at].flat_map(
+      each => each.entries.filter(line => drawers.needs_drawer(line.event))
+    )
+
+    all_drawers.append(drawers.follow(journal, edit findings))
+  }
 
   sales.sort_by(sold => sold.receipt)
   findings.sort_by(finding => finding.line)

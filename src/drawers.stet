@@ -28,6 +28,7 @@ pub type Drawer {
   // A drawer holds the cash of its own lines, and they never run on into the next shift.
   claim balance(@flow) == @lines.sum(line => cash_moved(line.event))
   claim is_one_shift(@lines, @closed, @counted)
+  claim every line in @lines { line.id.register == @id.register }
 
 pub fn Drawer.expected(self) -> Usd {
   claim result == balance(@flow)
@@ -94,6 +95,7 @@ pub fn needs_drawer(event: Event) -> Bool {
 
 fn Drawer.record(edit self, line: Entry) {
   proved require @closed is none and (line.event is not :drawer(:open(_)) or @lines.is_empty())
+  proved require line.id.register == @id.register
   claim balance(@flow) == balance(old @flow) + cash_moved(line.event)
   claim if line.event is :training { self == old self }
   claim @lines == if needs_drawer(line.event) { old @lines + [line] } else { old @lines }
