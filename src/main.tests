@@ -74,6 +74,18 @@ test "problems are listed, and the exit code is 1" with scenarios {
   })
 }
 
+test "an unreadable line is a problem even if it leaves no gap, and its file is named safely"
+    with scenarios {
+  with_journal("BEGIN; SCAN A 3.00; PAY card 3.00; END", () => {
+    write_file("r2\u{1b}.log", "# R2\n2027-01-08T09:0")
+    result = run_command("r1.log r2\u{1b}.log")
+    expect result.exit_code == 1
+    expect result.stdout.ends_with(
+      "\nproblem: r2\u{fffd}.log:2: expected a time, a register, a line number and an event\n"
+    )
+  })
+}
+
 test "a payment at another register, and a drawer that's in doubt, are shown as such"
     with scenarios {
   with_journal(

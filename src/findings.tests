@@ -1,0 +1,56 @@
+const id = LineId { register: "R1", number: 7 }
+
+fn remark(issue: Issue) -> Text { "{issue.severity()}: {issue.message()}" }
+
+test "what happens on an ordinary day is a note" {
+  issues: List<Issue> = [
+    :unfinished,
+    :canceled,
+    :post_voided,
+    :cut_off,
+    :recovered,
+    :never_resumed,
+    :refused(:no_items),
+  ]
+  expect issues.map(issue => remark(issue)) == [
+    "note: no sale: the basket was never finished",
+    "note: no sale: the basket was canceled",
+    "note: no sale: it was canceled afterward",
+    "note: no sale: a restart cut the basket off",
+    "note: counted as a sale: a restart cut the basket off after it was paid in full",
+    "note: no sale: the basket was suspended and never resumed",
+    "note: no sale: the basket is empty",
+  ]
+}
+
+test "whatever casts doubt on the books is a problem" {
+  issues: List<Issue> = [
+    :lines_missing(2),
+    :copies_differ,
+    :drawer_not_open,
+    :unmatched_void,
+    :incomplete,
+    :nothing_to_resume(id),
+    :already_sold(id),
+    :refused(:discount_too_large("C")),
+  ]
+  expect issues.map(issue => remark(issue)) == [
+    "problem: 2 lines are missing or unreadable here",
+    "problem: different lines have this number, so none of them was used",
+    "problem: the drawer is used with no OPEN before it, so its float is unknown",
+    "problem: this void matches nothing earlier in its basket",
+    "problem: no sale: some of the basket's lines are missing",
+    "problem: no sale: RESUME R1#7 doesn't lead back to the basket's start",
+    "problem: no sale: the basket is already counted, as R1#7",
+    "problem: no sale: discount C is worth more than its items",
+  ]
+}
+
+test "a problem with money says how much, and which way it went" {
+  expect remark(:unexplained_money(0.01)) == "problem: 0.01 was taken that belongs to no sale"
+  expect remark(:unexplained_money(-0.01)) == "problem: 0.01 too much was handed back"
+  expect remark(:nothing_to_post_void(id, 3.00))
+    == "problem: 3.00 was handed back for R1#7, which isn't in these journals"
+  expect remark(:refused(:unbalanced(3.00, 2.99)))
+    == "problem: no sale: it comes to 3.00, but 2.99 was paid"
+}
