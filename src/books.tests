@@ -24,6 +24,14 @@ test "sales are in order of time" {
     == ["R2#1 sold 3.00 at R2", "R1#1 sold 3.00 at R1"]
 }
 
+test "sales at the same time are in order of their receipts" {
+  expect outcome(
+    journal("R1", suspended, hour: 8)
+      + journal("R2", card_sale)
+      + journal("R3", "RESUME R1#1; NOSALE; PAY card 3.00; END")
+  ) == ["R2#1 sold 3.00 at R2", "R3#1 sold 3.00 at R3"]
+}
+
 test "training counts for nothing" {
   expect at_r1("TRAINING BEGIN; TRAINING SCAN A 3.00; TRAINING PAY cash 3.00; TRAINING END") == []
 }
@@ -116,6 +124,14 @@ test "only a real, suspended basket can be resumed" {
   expect outcome(journal("R1", card_sale) + resumed) == ["R1#1 sold 3.00 at R1"] + refused
 }
 
+test "a basket that was canceled, or never closed, can't be resumed" {
+  resumed = journal("R2", "RESUME R1#1; PAY card 3.00; END")
+  refused: List<Text> = ["R2#1 nothing_to_resume(R1#1)", "R2#1 unexplained_money(3.00)"]
+  expect outcome(journal("R1", "BEGIN; SCAN A 3.00; CANCEL") + resumed)
+    == ["R1#1 canceled"] + refused
+  expect outcome(journal("R1", "BEGIN; SCAN A 3.00") + resumed) == ["R1#1 unfinished"] + refused
+}
+
 test "lines that are missing before a suspension spoil the sale" {
   expect at_r1("BEGIN; ?; SCAN A 3.00; SUSPEND; RESUME R1#1; PAY card 3.00; END")
     == ["R1#1 unexplained_money(3.00)", "R1#2 lines_missing(1)", "R1#5 incomplete"]
@@ -169,6 +185,15 @@ test "a finished sale can be canceled at any register, but not in training" {
   expect outcome(sold + journal("R1", "POSTVOID R2#1 card 3.00")) == ["R2#1 post_voided"]
   expect outcome(sold + journal("R1", "TRAINING POSTVOID R2#1 card 3.00"))
     == ["R2#1 sold 3.00 at R2"]
+}
+
+test "a sale that's canceled with no refund is still no sale, and its money is reported" {
+  expect at_r1("{card_sale}; POSTVOID R1#1") == ["R1#1 post_voided", "R1#1 unexplained_money(3.00)"]
+}
+
+test "canceling an earlier sale leaves the open basket alone" {
+  expect at_r1("{card_sale}; BEGIN; SCAN B 1.00; POSTVOID R1#1 card 3.00; PAY card 1.00; END")
+    == ["R1#5 sold 1.00 at R1", "R1#1 post_voided"]
 }
 
 test "a resumed sale can be canceled by either of its transactions" {

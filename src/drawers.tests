@@ -55,6 +55,13 @@ test "cash that's taken with no drawer open is reported, and doesn't go into a c
   expect books.findings.map(finding => "{finding.line} {finding.issue}") == ["R1#6 drawer_not_open"]
 }
 
+test "a line that moves no cash needs no drawer" {
+  books = books_of(
+    journal("R1", "BEGIN; SCAN A 3.00; PAY card 3.00; CHANGE 0.00; CANCEL card 3.00; NOSALE")
+  )
+  expect books.drawers.is_empty() and not books.has_problems()
+}
+
 test "missing lines cast doubt on just their own drawer" {
   books = books_of(journal("R1", "OPEN 10.00; ?; CLOSE; OPEN 10.00"))
   expect books.drawers.map(drawer => drawer.has_lost_lines) == [true, false]

@@ -29,7 +29,7 @@ test "a line that's given twice counts once" {
 
 test "a line whose copies differ is lost" {
   one = "2027-01-08T09:00:00 R1 1 PAY cash 1.00"
-  two = "2027-01-08T09:00:00 R1 1 PAY cash 2.00"
+  two = each("2027-01-08T09:00:00 R1 1 PAY cash 2.00", "2027-01-09T09:00:00 R1 1 PAY cash 1.00")
   expect outline([one, two, one])
     == ("(R1#1)", ["R1#1: different lines have this number, so none of them was used"])
 }
