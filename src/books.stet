@@ -67,8 +67,6 @@ pub proof fn training_counts_for_nothing(
       and from_journals(b, findings, unreadable) returns other {
     one == other
   }
-
-  prove without_training(a) == without_training(b)
 }
 
 fn tally(

@@ -52,6 +52,7 @@ pub fn follow(journal: Journal, edit findings: List<Finding>) -> List<Drawer> {
 
   var drawers = List<Drawer>()
   for at, line in journal.entries {
+    // Both claims hold of the lines so far.
     invariant are_shifts(drawers, journal.entries[..at])
     invariant drawers.sum(drawer => balance(drawer.flow))
       == journal.entries[..at].sum(each => cash_moved(each.event))
@@ -69,7 +70,6 @@ pub fn follow(journal: Journal, edit findings: List<Finding>) -> List<Drawer> {
     spec last_at = drawers.size - 1
     prove drawers.flat_map(drawer => drawer.lines)
       == journal.entries[..at].filter(each => needs_drawer(each.event))
-    prove before == before[..last_at] + [before[last_at]]
     prove before.flat_map(drawer => drawer.lines)
       == before[..last_at].flat_map(drawer => drawer.lines) + before[last_at].lines
     drawers[drawers.size - 1].record(line)

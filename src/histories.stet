@@ -82,12 +82,11 @@ fn grow(
   var parts: List<Part> = [Part { transaction: first, parent: none, is_resumed: false }]
   var parent = 0
   while parent < parts.size {
+    // A transaction only ever moves from `unlinked` to `parts`.
     invariant are_moved(parts, old first, old unlinked, unlinked)
 
     if resumed_by.get(parts[parent].transaction.id) is some(positions) {
       for at in positions {
-        invariant are_moved(parts, old first, old unlinked, unlinked)
-
         transaction = unlinked[at].take() else continue
         parts[parent].is_resumed = true
         parts.push(Part { transaction, parent, is_resumed: false })

@@ -155,9 +155,5 @@ pub proof fn ids_are_unique(all: [Journal], id: LineId) {
   claim all.sum(journal => journal.entries.count(line => line.id == id))
     <= if all.any(journal => journal.register == id.register) { 1 } else { 0 }
 
-  if all.last() is some(last) {
-    ids_are_unique(all[..all.size - 1], id)
-    prove last.entries.count(line => line.id == id)
-      <= if last.register == id.register { 1 } else { 0 }
-  }
+  if all.last() is some(last) { ids_are_unique(all[..all.size - 1], id) }
 }

@@ -17,8 +17,6 @@ pub fn settle(history: History, edit findings: List<Finding>) -> Sale? {
   var sold: Sale? = none
   var unmatched_voids = Set<LineId>()  // A part that was resumed twice is replayed twice.
   for end in history.ends().sorted_by(at => precedence(history.transaction(at))) {
-    invariant money_reported(findings) == money_reported(old findings)
-
     last = history.transaction(end)
     line = last.id
     candidate = replay(history, end, edit unmatched_voids) catch issue {
