@@ -1,14 +1,14 @@
 // All that's rebuilt from a store's journals.
 import ./drawers { Drawer }
-import ./entry { LineId }
+import ./entry { Entry, LineId }
 import ./findings { Finding, Severity, money_reported }
-import ./histories
+import ./histories { History, transactions_in }
 import ./journals { Collector, Journal, UnreadableLine, real_lines }
 import ./money { Usd }
 import ./post_voids
 import ./sale { Sale }
 import ./settle
-import ./transactions { Transaction }
+import ./transactions { Transaction, kept }
 
 pub data Books {
   sales: List<Sale>,        // in order of time
@@ -69,6 +69,7 @@ pub proof fn training_counts_for_nothing(
   }
 }
 
+// Works out the books from journals that have no training in them.
 fn tally(
   all_journals: [Journal],
   take findings: List<Finding>,
@@ -79,10 +80,7 @@ fn tally(
 
   // A basket counts once. Each sale goes back to a BEGIN in the journals, by the RESUMEs that are
   // there, and no two sales share that BEGIN or any other transaction.
-  claim every sold in result.sales {
-    settle.is_rung_up(sold) and every part in sold.parts { is_in(part, all_journals) }
-  }
-
+  claim every sold in result.sales { is_sale_in(sold, all_journals) }
   claim every id: LineId { result.sales.count(sold => has_part(sold, id)) <= 1 }
 
   // Every cent that the registers took and didn't hand back is in a sale, or is reported.
@@ -93,52 +91,68 @@ fn tally(
   claim result.has_problems() or result.sales.sum(sold => sold.total) == money_kept(all_journals)
 
   // Every line that moves cash is in just one of the store's drawers.
-  claim result.drawers.flat_map(drawer => drawer.lines) == all_journals.flat_map(
-    journal => journal.entries.filter(line => drawers.needs_drawer(line.event))
-  )
+  claim result.drawers.flat_map(drawer => drawer.lines) == drawer_lines(all_journals)
 
-  var all_transactions = all_journals.flat_map(journal => transactions.cut(journal))
-  prove all_transactions.sum(each => transactions.kept(each)) == all_journals.sum(
+  baskets = histories.link(find_transactions(all_journals, edit findings))
+  var sales = find_sales(baskets, edit findings)
+  all_drawers = find_drawers(all_journals, edit findings)
+
+  sales.sort_by(sold => sold.receipt)
+  findings.sort_by(finding => finding.line)
+  Books { sales, drawers: all_drawers, findings, unreadable }
+}
+
+fn find_transactions(all_journals: [Journal], edit findings: List<Finding>) -> List<Transaction> {
+  proved require all_journals.all_distinct(journal => journal.register)
+  claim every each in result { is_in(each, all_journals) }
+  claim every id: LineId { result.count(each => each.id == id) <= 1 }
+  claim result.sum(each => kept(each)) + money_reported(findings)
+    == money_kept(all_journals) + money_reported(old findings)
+
+  var all = all_journals.flat_map(journal => transactions.cut(journal))
+  prove all.sum(each => kept(each)) == all_journals.sum(
     journal => journal.entries.sum(line => transactions.money_taken(line.event))
   )
   prove every id: LineId {
-    all_transactions.count(each => each.id == id)
+    all.count(each => each.id == id)
       <= all_journals.sum(journal => journal.entries.count(line => line.id == id))
   }
 
-  prove every id: LineId { all_transactions.count(each => each.id == id) <= 1 } by {
+  prove every id: LineId { all.count(each => each.id == id) <= 1 } by {
     journals.ids_are_unique(all_journals, id)
   }
 
-  prove every each in all_transactions { is_in(each, all_journals) }
-  post_voids.apply(all_journals, edit all_transactions, edit findings)
-  prove every id: LineId { all_transactions.count(each => each.id == id) <= 1 }
-  prove every each in all_transactions { is_in(each, all_journals) }
+  prove every each in all { is_in(each, all_journals) }
+  post_voids.apply(all_journals, edit all, edit findings)
+  all
+}
 
-  var sales = List<Sale>()
-  all_histories = histories.link(all_transactions)
-  prove every history in all_histories {
-    every each in history.transactions() { is_in(each, all_journals) }
+fn find_sales(baskets: [History], edit findings: List<Finding>) -> List<Sale> {
+  claim every sold in result {
+    settle.is_rung_up(sold) and every part in sold.parts { transactions_in(baskets).has(part) }
   }
 
-  for at, history in all_histories {
+  claim every id: LineId {
+    result.count(sold => has_part(sold, id))
+      <= transactions_in(baskets).count(each => each.id == id)
+  }
+
+  claim result.sum(sold => sold.total) + money_reported(findings)
+    == baskets.sum(history => history.kept()) + money_reported(old findings)
+
+  var sales = List<Sale>()
+  for at, history in baskets {
     invariant every sold in sales {
-      settle.is_rung_up(sold) and every part in sold.parts { is_in(part, all_journals) }
+      settle.is_rung_up(sold) and every part in sold.parts { transactions_in(baskets).has(part) }
     }
 
     invariant every id: LineId {
       sales.count(sold => has_part(sold, id))
-          + histories.transactions_in(all_histories[at..]).count(each => each.id == id)
-        <= 1
+        <= transactions_in(baskets[..at]).count(each => each.id == id)
     }
 
-    invariant sales.sum(sold => sold.total)
-        + money_reported(findings)
-        + all_histories[at..].sum(each => each.kept())
-      == money_kept(all_journals)
-
-    prove histories.transactions_in(all_histories[at..])
-      == history.transactions() + histories.transactions_in(all_histories[at + 1..])
+    prove transactions_in(baskets[..at + 1])
+      == transactions_in(baskets[..at]) + history.transactions()
     if settle.settle(history, edit findings) is some(sold) {
       prove every id: LineId {
         if has_part(sold, id) { history.transactions().count(each => each.id == id) >= 1 }
@@ -148,18 +162,21 @@ fn tally(
     }
   }
 
-  var all_drawers = List<Drawer>()
-  for at, journal in all_journals {
-    invariant all_drawers.flat_map(drawer => drawer.lines) == all_journals[..at].flat_map(
-      each => each.entries.filter(line => drawers.needs_drawer(line.event))
-    )
+  sales
+}
 
-    all_drawers.append(drawers.follow(journal, edit findings))
+fn find_drawers(all_journals: [Journal], edit findings: List<Finding>) -> List<Drawer> {
+  claim result.flat_map(drawer => drawer.lines) == drawer_lines(all_journals)
+  claim money_reported(findings) == money_reported(old findings)
+
+  var all = List<Drawer>()
+  for at, journal in all_journals {
+    invariant all.flat_map(drawer => drawer.lines) == drawer_lines(all_journals[..at])
+
+    all.append(drawers.follow(journal, edit findings))
   }
 
-  sales.sort_by(sold => sold.receipt)
-  findings.sort_by(finding => finding.line)
-  Books { sales, drawers: all_drawers, findings, unreadable }
+  all
 }
 
 pub fn Books.has_problems(self) -> Bool {
@@ -190,11 +207,20 @@ pub fn Books.remarks(self) -> List<Remark> {
   })
 }
 
+// All that was paid, less all change and refunds, as the lines themselves give it.
 spec fn money_kept(all_journals: [Journal]) -> Usd {
   all_journals.sum(journal => journal.entries.sum(line => transactions.money_taken(line.event)))
     - all_journals.sum(
       journal => journal.entries.sum(line => post_voids.money_refunded(line.event))
     )
+}
+
+spec fn drawer_lines(all_journals: [Journal]) -> [Entry] {
+  all_journals.flat_map(journal => journal.entries.filter(line => drawers.needs_drawer(line.event)))
+}
+
+spec fn is_sale_in(sold: Sale, all_journals: [Journal]) -> Bool {
+  settle.is_rung_up(sold) and every part in sold.parts { is_in(part, all_journals) }
 }
 
 spec fn has_part(sold: Sale, id: LineId) -> Bool { sold.parts.any(part => part.id == id) }
