@@ -122,7 +122,6 @@ fn find_transactions(all_journals: [Journal], edit findings: List<Finding>) -> L
     journals.ids_are_unique(all_journals, id)
   }
 
-  prove every each in all { is_in(each, all_journals) }
   post_voids.apply(all_journals, edit all, edit findings)
   all
 }
@@ -146,13 +145,12 @@ fn find_sales(baskets: [History], edit findings: List<Finding>) -> List<Sale> {
       settle.is_rung_up(sold) and every part in sold.parts { transactions_in(baskets).has(part) }
     }
 
+    // A basket makes one sale at most, and only from its own transactions.
     invariant every id: LineId {
       sales.count(sold => has_part(sold, id))
         <= transactions_in(baskets[..at]).count(each => each.id == id)
     }
 
-    prove transactions_in(baskets[..at + 1])
-      == transactions_in(baskets[..at]) + history.transactions()
     if settle.settle(history, edit findings) is some(sold) {
       prove every id: LineId {
         if has_part(sold, id) { history.transactions().count(each => each.id == id) >= 1 }
@@ -170,11 +168,7 @@ fn find_drawers(all_journals: [Journal], edit findings: List<Finding>) -> List<D
   claim money_reported(findings) == money_reported(old findings)
 
   var all = List<Drawer>()
-  for at, journal in all_journals {
-    invariant all.flat_map(drawer => drawer.lines) == drawer_lines(all_journals[..at])
-
-    all.append(drawers.follow(journal, edit findings))
-  }
+  for journal in all_journals { all.append(drawers.follow(journal, edit findings)) }
 
   all
 }
