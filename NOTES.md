@@ -9,6 +9,9 @@
   that took the last payment. Each drawer expects just the cash that went into it.
 - **May a coupon be worth more than its items?** Here it may not: the basket is reported and left
   out of the sales, since the rest would have to come off items that didn't earn it.
+- **Should one discount make room for another that shares an item?** Here it doesn't. With A and B at
+  5.00 and C at 1.00, 5.00 off A and B leaves 3.50 on B and C, so 4.00 off those two is too large. The
+  basket is reported and left out, though an uneven split would have fitted both.
 - **Are there returns?** SPEC.md names none, so only a whole sale can be canceled.
 
 ## Rules that must always hold
@@ -17,9 +20,10 @@
 3. A void cancels only one earlier matching item.
 4. Training sales count for nothing, in the sales or in a drawer.
 5. A discount comes off only the items that earned it, adds up to the cent, and takes no item below
-   zero.
+   zero. A sale carries each discount that stands in its basket once, and a repriced offer replaces
+   the earlier one.
 6. A drawer is expected to hold its float, plus the cash that went into it, less the cash that came
-   out.
+   out, in its own shift.
 7. No money goes missing silently: whatever a basket took is in a sale, was handed back, or is
    reported.
 

@@ -45,6 +45,13 @@ test "a discount can't be worth more than its items" {
   expect nets([("A", 0.00)], [off(0.00, ["A"])]) == [0.00]
 }
 
+test "a discount makes no room for a later one that shares an item" {
+  expect nets(
+    [("A", 5.00), ("B", 5.00), ("C", 1.00)],
+    [off(5.00, ["A", "B"]), off(4.00, ["B", "C"])],
+  ) fails TooLarge { .. }
+}
+
 test "the largest amounts are spread exactly" {
   expect nets([("A", 9_999_999.99), ("B", 9_999_999.99)], [off(9_999_999.99, [])])
     == [4_999_999.99, 5_000_000.00]
