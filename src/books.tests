@@ -96,6 +96,16 @@ test "a basket that was paid for before it was suspended counts where it was pai
   ) == ["R2#1 sold 3.00 at R1"]
 }
 
+test "a payment of 0.00 doesn't take a sale from the register that was paid" {
+  expect outcome(
+    journal("R1", "BEGIN; SCAN A 3.00; PAY card 3.00; SUSPEND")
+      + journal("R2", "RESUME R1#1; PAY card 0.00; END")
+  ) == ["R2#1 sold 3.00 at R1"]
+  expect outcome(
+    journal("R1", "BEGIN; SCAN A 0.00; PAY card 0.00; SUSPEND") + journal("R2", "RESUME R1#1; END")
+  ) == ["R2#1 sold 0.00 at R2"]
+}
+
 test "a basket that's paid for at two registers counts at the first" {
   resumed = "RESUME R1#1; PAY card 3.00; END"
   expect outcome(
