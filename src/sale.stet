@@ -31,6 +31,10 @@ pub type Sale {
   // It balances.
   claim @total == @items.sum(priced => priced.net) + @tax
   claim @total == @tendered.payments.sum(each => each.payment.amount) - @tendered.change
+  // If anyone was paid for it, it doesn't count at a register that took nothing.
+  claim if @tendered.payments.any(each => each.payment.amount > 0) {
+    @tendered.payments.any(each => each.register == @register and each.payment.amount > 0)
+  }
 
 // Why a basket can't be a sale.
 pub type Refusal = no_items | discount_too_large(code: Text) | unbalanced(total: Usd, paid: Usd)
