@@ -53,12 +53,14 @@ pub fn Sale.of(
     result.basket == basket and result.parts == parts and result.receipt == old receipt
   }
 
-  claim if succeeds and result.tendered.payments.last() is some(last) {
-    result.register == last.register
-  }
-
-  claim if succeeds and result.tendered.payments.is_empty() {
-    result.register == result.receipt.id.register
+  // It counts where money was last taken for it, or if none was, where it was finished.
+  claim if succeeds {
+    payments = result.tendered.payments
+    if payments.find_last_where(each => each.payment.amount > 0) is some(at) {
+      result.register == payments[at].register
+    } else {
+      result.register == result.receipt.id.register
+    }
   }
 
   // A basket that can be priced is refused only if it's empty, or isn't paid for exactly.
@@ -78,7 +80,7 @@ pub fn Sale.of(
   paid = tendered.payments.sum(each => each.payment.amount) - tendered.change
   if total != paid { fail Refusal.unbalanced(total, paid) }
 
-  register = if tendered.payments.last() is some(last) {
+  register = if tendered.payments.last_where(each => each.payment.amount > 0) is some(last) {
     copy last.register
   } else {
     copy receipt.id.register
