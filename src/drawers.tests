@@ -62,6 +62,17 @@ test "a line that moves no cash needs no drawer" {
   expect books.drawers.is_empty() and not books.has_problems()
 }
 
+test "cash of 0.00 needs no drawer" {
+  events = each(
+    "BEGIN; SCAN A 3.00; PAY card 3.00; PAY cash 0.00; END",
+    "BEGIN; SCAN A 3.00; PAY card 3.00; CANCEL card 3.00 cash 0.00",
+    "BEGIN; SCAN A 3.00; PAY card 3.00; END; POSTVOID R1#3 card 3.00 cash 0.00",
+    "PAIDIN 0.00; PAIDOUT 0.00; DROP 0.00",
+  )
+  books = books_of(journal("R1", "OPEN 10.00; CLOSE; {events}"))
+  expect books.drawers.size == 1 and not books.has_problems()
+}
+
 test "missing lines cast doubt on just their own drawer" {
   books = books_of(journal("R1", "OPEN 10.00; ?; CLOSE; OPEN 10.00"))
   expect books.drawers.map(drawer => drawer.has_lost_lines) == [true, false]
