@@ -82,7 +82,7 @@ pub fn follow(journal: Journal, edit findings: List<Finding>) -> List<Drawer> {
 }
 
 pub fn needs_drawer(event: Event) -> Bool {
-  claim if cash_moved(event) != 0 or event is :drawer(:open(_) | :close(_)) { result }
+  claim result == (cash_moved(event) != 0 or event is :drawer(:open(_) | :close(_)))
 
   match event {
     :pay(payment) => payment.tender == :cash
