@@ -85,10 +85,12 @@ pub fn needs_drawer(event: Event) -> Bool {
   claim result == (cash_moved(event) != 0 or event is :drawer(:open(_) | :close(_)))
 
   match event {
-    :pay(payment) => payment.tender == :cash
-    :cancel(refunds) | :post_void(_, refunds) => refunds.any(refund => refund.tender == :cash)
-    :give_change(amount) => amount != 0
-    :drawer(action) => action is not :no_sale
+    :pay(payment) => cash_part(payment) != 0
+    :cancel(refunds) | :post_void(_, refunds) => refunds.any(refund => cash_part(refund) != 0)
+    :give_change(amount) | :drawer(:paid_in(amount) | :paid_out(amount) | :drop(amount)) =>
+      amount != 0
+    :drawer(:open(_) | :close(_)) => true
+    :drawer(:no_sale) => false
     :begin | :resume(_) | :ring(_) | :end | :suspend | :restart | :training | :lost => false
   }
 }
