@@ -180,6 +180,16 @@ test "a basket that's paid for again after a restart counts where it was finishe
   ) == ["R2#1 sold 3.00 at R2", "R1#1 unexplained_money(3.00)", "R1#4 already_sold(R2#1)"]
 }
 
+test "a basket that a restart cut off is no sale once its payment is handed back" {
+  // The cashier goes back to the suspended transaction, and not to the one that took the payment.
+  again = "{suspended}; RESUME R1#1; PAY card 3.00; RESTART; RESUME R1#1"
+  expect at_r1("{again}; CANCEL card 3.00") == ["R1#4 cut_off", "R1#7 canceled"]
+  expect at_r1("{again}; END; POSTVOID R1#7 card 3.00") == ["R1#4 cut_off", "R1#7 post_voided"]
+  expect at_r1("{again}; CANCEL card 0.01")
+    == ["R1#1 unexplained_money(2.99)", "R1#4 cut_off", "R1#7 canceled"]
+  expect at_r1("{again}; CANCEL") == ["R1#4 sold 3.00 at R1", "R1#4 recovered", "R1#7 canceled"]
+}
+
 test "a restart between baskets changes nothing" {
   expect at_r1("{card_sale}; RESTART") == ["R1#1 sold 3.00 at R1"]
 }
