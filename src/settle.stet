@@ -14,6 +14,13 @@ pub fn settle(history: History, edit findings: List<Finding>) -> Sale? {
 
   claim if result is some(made) { is_rung_up(made) and is_from(made, history) }
 
+  // With no END, only its money shows that a basket was sold, so the store must still have it all.
+  claim if result is some(made)
+      and made.parts.last() is some(last)
+      and last.ending is not :finished {
+    made.total <= history.kept()
+  }
+
   var sold: Sale? = none
   var unmatched_voids = Set<LineId>()  // A part that was resumed twice is replayed twice.
   for end in history.ends().sorted_by(at => precedence(history.transaction(at))) {
