@@ -15,15 +15,14 @@ pub fn settle(history: History, edit findings: List<Finding>) -> Sale? {
   claim if result is some(made) { is_rung_up(made) and is_from(made, history) }
 
   // With no END, only its money shows that a basket was sold, so the store must still have it all.
-  claim if result is some(made)
-      and made.parts.last() is some(last)
-      and last.ending is not :finished {
-    made.total <= history.kept()
-  }
+  claim if result is some(made) and not has_end(made) { made.total <= history.kept() }
 
+  kept = history.money_kept()
   var sold: Sale? = none
   var unmatched_voids = Set<LineId>()  // A part that was resumed twice is replayed twice.
   for end in history.ends().sorted_by(at => precedence(history.transaction(at))) {
+    invariant if sold is some(made) and not has_end(made) { made.total <= kept }
+
     last = history.transaction(end)
     line = last.id
     candidate = replay(history, end, edit unmatched_voids) catch issue {
@@ -33,6 +32,9 @@ pub fn settle(history: History, edit findings: List<Finding>) -> Sale? {
 
     if sold is some(first) {
       findings.push(Finding { line, issue: :already_sold(first.receipt.id) })
+    } else if last.ending is :restarted and kept < candidate.total {
+      // Another transaction of the basket has handed the payment back.
+      findings.push(Finding { line, issue: :cut_off })
     } else {
       sold = candidate
       if last.ending is :restarted { findings.push(Finding { line, issue: :recovered }) }
@@ -45,7 +47,7 @@ pub fn settle(history: History, edit findings: List<Finding>) -> Sale? {
     findings.push(Finding { line, issue: :unmatched_void })
   }
 
-  unexplained = history.money_kept() - (sold?.total else 0)
+  unexplained = kept - (sold?.total else 0)
   if unexplained != 0 {
     findings.push(Finding {
       line: history.transaction(0).id,
@@ -65,6 +67,7 @@ fn precedence(last: Transaction) -> (Bool, Receipt) {
 fn replay(history: History, end: Size, edit unmatched_voids: Set<LineId>) -> Sale {
   claim if fails issue { money_in(issue) == 0 }
   claim if succeeds { is_rung_up(result) and is_from(result, history) }
+  claim if succeeds { result.parts.last() == history.transactions()[end] }
 
   last = history.transaction(end)
   path = history.path_to(end)
@@ -146,6 +149,8 @@ spec fn is_whole_basket(parts: [Transaction]) -> Bool {
     and parts[parts.size - 1].ending is :finished | :restarted
     and every part in parts { not part.is_post_voided and not part.has_lost_lines }
 }
+
+spec fn has_end(sold: Sale) -> Bool { sold.parts.last() is some(last) and last.ending is :finished }
 
 spec fn changes_in(parts: [Transaction]) -> [Change] {
   parts.flat_map(part => part.steps.map(step => step.change))
