@@ -45,11 +45,11 @@ test "a discount can't be worth more than its items" {
   expect nets([("A", 0.00)], [off(0.00, ["A"])]) == [0.00]
 }
 
-test "a discount makes no room for a later one that shares an item" {
-  expect nets(
-    [("A", 5.00), ("B", 5.00), ("C", 1.00)],
-    [off(5.00, ["A", "B"]), off(4.00, ["B", "C"])],
-  ) fails TooLarge { .. }
+test "a discount makes just enough room for a later one that shares an item" {
+  items: List<(Str, Amount)> = [("A", 5.00), ("B", 5.00), ("C", 1.00)]
+  expect nets(items, [off(5.00, ["A", "B"]), off(4.00, ["B", "C"])]) == [2.00, 0.00, 0.00]
+  expect nets(items, [off(5.00, ["A", "B"]), off(6.00, ["B", "C"])]) == [0.00, 0.00, 0.00]
+  expect nets(items, [off(5.01, ["A", "B"]), off(6.00, ["B", "C"])]) fails TooLarge { .. }
 }
 
 test "the largest amounts are spread exactly" {
