@@ -1,3 +1,4 @@
+import random
 import ./money { Amount }
 
 fn off(amount: Amount, earned_by: List<Text>) -> Discount {
@@ -55,4 +56,37 @@ test "a discount makes just enough room for a later one that shares an item" {
 test "the largest amounts are spread exactly" {
   expect nets([("A", 9_999_999.99), ("B", 9_999_999.99)], [off(9_999_999.99, [])])
     == [4_999_999.99, 5_000_000.00]
+}
+
+fn cents(count: Int) -> Amount { Usd.units(count) }
+
+// Each discount is made up of parts that its items could really bear, so they all fit. Every item
+// has a code of its own, so there's no doubt about which units earned what.
+test "discounts that can all be fitted on their items are never refused" (seed: u64) {
+  var rng = random.new(seed), discounts = List<Discount>()
+  prices = List.filled_by(1 + rng.below(6), _ => Int(rng.below(500)))
+  var left = copy prices
+  for number in 0..rng.below(7) {
+    var amount = 0, earned_by = List<Text>()
+    for at in 0..prices.size {
+      if rng.below(5) < 3 { continue }
+      part = if rng.below(3) == 0 { left[at] } else { rng.below(left[at] + 1) }
+      left[at] -= part
+      amount += part
+      earned_by.push("I{at}")
+    }
+
+    discounts.push(Discount { kind: :offer, code: "D{number}", amount: cents(amount), earned_by })
+  }
+
+  rng.shuffle(edit discounts)
+  items = List.filled_by(prices.size, at => Item {
+    code: "I{at}",
+    price: cents(prices[at]),
+    description: "",
+  })
+
+  priced = price_items(items, discounts)
+  expect priced.sum(each => each.net.units) == left.sum()
+  expect priced.all(each => Set.of(each.shares.map(share => share.code)).size == each.shares.size)
 }
