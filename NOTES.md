@@ -9,9 +9,6 @@
   that took the last payment. Each drawer expects just the cash that went into it.
 - **May a coupon be worth more than its items?** Here it may not: the basket is reported and left
   out of the sales, since the rest would have to come off items that didn't earn it.
-- **Should one discount make room for another that shares an item?** Here it doesn't. With A and B at
-  5.00 and C at 1.00, 5.00 off A and B leaves 3.50 on B and C, so 4.00 off those two is too large. The
-  basket is reported and left out, though an uneven split would have fitted both.
 - **Are there returns?** SPEC.md names none, so only a whole sale can be canceled.
 
 ## Rules that must always hold
@@ -46,6 +43,8 @@
   most left to pay.
 - Discounts that name fewer items are spread first, and those on the whole basket last. Each is split
   by what's left to pay on its items. Odd cents go to the largest remainders, then to earlier items.
+- If a discount doesn't fit on what's left, earlier ones that share its items make just enough room,
+  by falling more on their other items.
 - Cash that moves with no drawer open is a problem, and starts a drawer with a float of 0.00.
 - An OPEN with no CLOSE before it starts a new drawer, and leaves the last one unclosed.
 - A drawer that's over or short is shown as such, and doesn't change the exit code.

@@ -1,9 +1,12 @@
 // Spreads a basket's discounts over the items that earned them.
+part room
+
 import ./entry { Discount, DiscountKind, Item }
 import ./money { Usd }
 
-// One item's part of a discount.
-pub data Share { kind: DiscountKind, code: Text, amount: Usd }
+// One item's part of a discount. `turn` is that discount's place in the order of spreading, which
+// tells two coupons with one code apart.
+pub data Share { kind: DiscountKind, code: Text, amount: Usd, turn: Size }
 
 pub type PricedItem {
   pub readonly item: Item,
@@ -12,8 +15,9 @@ pub type PricedItem {
 }
   claim @net == @item.price - @shares.sum(share => share.amount)
   claim 0 <= @net <= @item.price
+  claim every share in @shares { share.amount > 0 }
 
-// A discount is worth more than what's left to pay on the items that earned it.
+// A discount is worth more than its items can bear, however the others are split among theirs.
 pub data TooLarge { code: Text }
 
 pub fn price_items(items: [Item], discounts: [Discount]) -> List<PricedItem> {
@@ -24,6 +28,7 @@ pub fn price_items(items: [Item], discounts: [Discount]) -> List<PricedItem> {
 
   // Narrow discounts go first, so that a wide one can't use up the only item that they could go on.
   narrowest_first = discounts.sorted_by(each => (each.earned_by.is_empty(), each.earned_by.size))
+  var earners = List<List<Size>>()  // the items that earned each discount so far
   for at, discount in narrowest_first {
     invariant priced.map(each => each.item) == items
     invariant every kind: DiscountKind, code: Text {
@@ -33,18 +38,23 @@ pub fn price_items(items: [Item], discounts: [Discount]) -> List<PricedItem> {
 
     invariant priced.sum(each => each.net)
       == items.sum(item => Usd(item.price)) - narrowest_first[..at].sum(each => worth(each, items))
-    invariant every each in priced {
-      every share in each.shares { is_earned(share, each.item, discounts) }
+    invariant earners.size == at and are_earners(earners, items, narrowest_first)
+    invariant are_shares_of(priced, narrowest_first)
+
+    is_earner = find_earners(priced, discount)
+    if is_earner.has(true) {
+      make_room(edit priced, discount.amount, is_earner, earners, proof_only(narrowest_first))
     }
 
-    spread(edit priced, discount)
+    spread(edit priced, discount, at, is_earner)
+    earners.push(positions_of(is_earner))
   }
 
   priced
 }
 
-// The items carry each of these discounts once and in full, and nothing else. A share only says
-// which kind and code it's from, so coupons with one code are taken together.
+// The items carry each of these discounts once and in full, and nothing else. The reports only say
+// which kind and code a share is from, so coupons with one code are taken together.
 pub spec fn carries(priced: [PricedItem], discounts: [Discount]) -> Bool {
   items = priced.map(each => each.item)
   (every kind: DiscountKind, code: Text {
@@ -58,11 +68,11 @@ pub spec fn carries(priced: [PricedItem], discounts: [Discount]) -> Bool {
 }
 
 spec fn carried(items: [PricedItem], kind: DiscountKind, code: Text) -> Usd {
-  items.sum(priced => priced.shares.sum(share => if share.kind == kind and share.code == code {
-    share.amount
-  } else {
-    0
-  }))
+  items.sum(priced => priced.shares.sum(share => amount_as(share, kind, code)))
+}
+
+spec fn amount_as(share: Share, kind: DiscountKind, code: Text) -> Usd {
+  if share.kind == kind and share.code == code { share.amount } else { 0 }
 }
 
 // A discount is worth its whole amount, unless none of its items is in the basket.
@@ -80,9 +90,29 @@ spec fn is_earned(share: Share, item: Item, discounts: [Discount]) -> Bool {
   }
 }
 
+// Each share is of the discount at its turn, which names its item.
+spec fn are_shares_of(priced: [PricedItem], discounts: [Discount]) -> Bool {
+  every each in priced {
+    every share in each.shares {
+      discounts.get(share.turn) is some(discount) and is_share_of(share, each.item, discount)
+    }
+  }
+}
+
+spec fn is_share_of(share: Share, item: Item, discount: Discount) -> Bool {
+  share.kind == discount.kind and share.code == discount.code and covers(discount, item)
+}
+
+spec fn are_earners(earners: [List<Size>], items: [Item], discounts: [Discount]) -> Bool {
+  earners.size <= discounts.size and every turn, positions in earners {
+    every at in positions { at < items.size and covers(discounts[turn], items[at]) }
+  }
+}
+
 // Takes a discount off its items, in proportion to what's left to pay on each. It lapses if they
 // have all been voided.
-fn spread(edit items: List<PricedItem>, discount: Discount) {
+fn spread(edit items: List<PricedItem>, discount: Discount, turn: Size, is_earner: [Bool]) {
+  proved require marks_earners(is_earner, items.map(priced => priced.item), discount)
   claim items.size == old items.size
   claim every at in 0..items.size { items[at].item == (old items)[at].item }
 
@@ -106,14 +136,14 @@ fn spread(edit items: List<PricedItem>, discount: Discount) {
 
   claim every at in 0..items.size {
     every share in items[at].shares {
-      (old items)[at].shares.has(share) or is_earned(share, items[at].item, [discount])
+      (old items)[at].shares.has(share)
+        or (share.turn == turn and is_share_of(share, items[at].item, discount))
     }
   }
 
-  is_earner = find_earners(items, discount)
   if discount.amount == 0 or not is_earner.has(true) { return }
 
-  weights = List.filled_by(items.size, at => if is_earner[at] { items[at].net.units } else { 0 })
+  weights = cents_left(items, is_earner)
   if discount.amount.units > weights.sum() { fail TooLarge { code: discount.code } }
   amounts = Usd(discount.amount).split_by_weights(weights) else panic("an earner has a price")
 
@@ -125,8 +155,32 @@ fn spread(edit items: List<PricedItem>, discount: Discount) {
     }
 
     if amount == 0 { continue }
-    items[at].take_off(Share { kind: discount.kind, code: discount.code, amount })
+    items[at].take_off(Share { kind: discount.kind, code: discount.code, amount, turn })
   }
+}
+
+// What's left to pay on each item that's marked, and 0 for the others.
+fn cents_left(items: [PricedItem], is_marked: [Bool]) -> List<Int> {
+  List.filled_by(items.size, at => if is_marked[at] { items[at].net.units } else { 0 })
+}
+
+fn positions_of(is_marked: [Bool]) -> List<Size> {
+  claim every at in result { at < is_marked.size and is_marked[at] }
+
+  var positions = List<Size>()
+  for at in 0..is_marked.size {
+    if is_marked[at] { positions.push(at) }
+  }
+
+  positions
+}
+
+spec fn marks_earners(is_earner: [Bool], items: [Item], discount: Discount) -> Bool {
+  is_earner.size == items.size
+    and (every at in 0..items.size {
+      if is_earner[at] { covers(discount, items[at]) }
+    })
+    and if items.any(item => covers(discount, item)) { is_earner.has(true) }
 }
 
 spec fn covers(discount: Discount, item: Item) -> Bool {
@@ -136,12 +190,7 @@ spec fn covers(discount: Discount, item: Item) -> Bool {
 // Picks a different unit for each code that the discount names. Of units with the same code, it
 // picks the one with the most left to pay, so that two coupons for two units go on one each.
 fn find_earners(items: [PricedItem], discount: Discount) -> List<Bool> {
-  claim result.size == items.size
-  claim every at in 0..items.size {
-    if result[at] { covers(discount, items[at].item) }
-  }
-
-  claim if items.any(priced => covers(discount, priced.item)) { result.has(true) }
+  claim marks_earners(result, items.map(priced => priced.item), discount)
 
   var is_earner = List.filled(items.size, discount.earned_by.is_empty())
   for code in discount.earned_by {
@@ -169,7 +218,7 @@ fn dearest_unpicked(items: [PricedItem], is_picked: [Bool], code: Str) -> Size? 
 }
 
 fn PricedItem.take_off(edit self, take share: Share) {
-  proved require 0 <= share.amount <= @net
+  proved require 0 < share.amount <= @net
 
   @net -= share.amount
   @shares.push(share)

@@ -53,6 +53,24 @@ test "a discount makes just enough room for a later one that shares an item" {
   expect nets(items, [off(5.01, ["A", "B"]), off(6.00, ["B", "C"])]) fails TooLarge { .. }
 }
 
+test "room is made through a chain of discounts, and no more is moved than helps" {
+  expect nets(
+    [("A", 4.00), ("B", 4.00), ("C", 4.00), ("D", 1.00)],
+    [off(6.00, ["A", "B"]), off(1.00, ["B", "C"]), off(4.50, ["C", "D"])],
+  ) == [1.00, 0.50, 0.00, 0.00]
+  expect nets(
+    [("A", 4.00), ("B", 4.00), ("C", 4.00), ("D", 1.00)],
+    [off(6.00, ["A", "B"]), off(5.00, ["B", "C"]), off(1.25, ["C", "D"])],
+  ) == [0.75, 0.00, 0.00, 0.00]
+}
+
+test "no room is made on a unit that didn't earn the discount" {
+  expect nets(
+    [("A", 2.00), ("A", 2.00), ("B", 5.00), ("C", 1.00)],
+    [off(3.00, ["A", "B"]), off(5.01, ["B", "C"])],
+  ) fails TooLarge { .. }
+}
+
 test "the largest amounts are spread exactly" {
   expect nets([("A", 9_999_999.99), ("B", 9_999_999.99)], [off(9_999_999.99, [])])
     == [4_999_999.99, 5_000_000.00]

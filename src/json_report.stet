@@ -1,8 +1,9 @@
 // The books, written for another program to read. These types are the output's layout.
 import json { Json }
 import ./books { Books, Remark }
-import ./discounts { PricedItem, Share }
+import ./discounts { PricedItem }
 import ./drawers { CashFlow, Drawer }
+import ./entry { DiscountKind }
 import ./money { Tender, Usd }
 import ./sale { Sale }
 
@@ -26,7 +27,15 @@ data SaleRecord {
   change: Usd,
 }
 
-data ItemRecord { code: Text, description: Text, price: Usd, discounts: List<Share>, net: Usd }
+data ItemRecord {
+  code: Text,
+  description: Text,
+  price: Usd,
+  discounts: List<ShareRecord>,
+  net: Usd,
+}
+
+data ShareRecord { kind: DiscountKind, code: Text, amount: Usd }
 data PaymentRecord { register: Text, tender: Tender, amount: Usd }
 
 data DrawerRecord {
@@ -81,7 +90,11 @@ fn item_record(priced: PricedItem) -> ItemRecord {
     code: priced.item.code,
     description: priced.item.description,
     price: priced.item.price,
-    discounts: priced.shares,
+    discounts: priced.shares.map(share => ShareRecord {
+      kind: share.kind,
+      code: share.code,
+      amount: share.amount,
+    }),
     net: priced.net,
   }
 }
@@ -117,8 +130,10 @@ spec fn shows_sale(record: SaleRecord, sold: Sale) -> Bool {
     and (record.tax, record.total, record.change) == (sold.tax, sold.total, sold.tendered.change)
     and record.items.map(each => (each.code, each.description, each.price))
       == sold.items.map(each => (each.item.code, each.item.description, Usd(each.item.price)))
-    and record.items.map(each => (each.discounts, each.net))
-      == sold.items.map(each => (each.shares, each.net))
+    and record.items.map(each => each.net) == sold.items.map(each => each.net)
+    and record.items.map(
+      each => each.discounts.map(share => (share.kind, share.code, share.amount))
+    ) == sold.items.map(each => each.shares.map(share => (share.kind, share.code, share.amount)))
     and record.payments.map(each => (each.register, each.tender, each.amount))
       == sold.tendered.payments.map(
         each => (each.register, each.payment.tender, Usd(each.payment.amount))

@@ -36,3 +36,17 @@ BEGIN {
 }' > basket.log
 "$PROGRAM" basket.log > out
 expect_line '1 sale, 16666.67 in all'
+
+# Two offers on 2,000 units each, where the first has to move off every unit that they share.
+awk "$put"'
+BEGIN {
+  put("R1", "BEGIN")
+  for (item = 0; item < 1000; item++) {
+    put("R1", "SCAN A 2.00"); put("R1", "SCAN B 2.00"); put("R1", "SCAN C 1.00")
+    first = first " A B"; second = second " B C"
+  }
+  put("R1", "OFFER X 1500.00" first); put("R1", "OFFER Y 3000.00" second)
+  put("R1", "PAY card 500.00"); put("R1", "END")
+}' > overlap.log
+"$PROGRAM" overlap.log > out
+expect_line '1 sale, 500.00 in all'
