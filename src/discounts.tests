@@ -29,6 +29,12 @@ test "two coupons for two units go on one each" {
   expect nets([("A", 3.00), ("A", 3.00)], [off(2.00, ["A"]), off(2.00, ["A"])]) == [1.00, 1.00]
 }
 
+test "small coupons don't crowd out a large one that's rung up after them" {
+  expect nets([("A", 3.00), ("A", 3.00)], [off(1.00, ["A"]), off(1.00, ["A"]), off(3.00, ["A"])])
+    == [0.00, 1.00]
+  expect nets([("A", 5.00), ("A", 2.00)], [off(2.00, ["A"]), off(5.00, ["A"])]) == [0.00, 0.00]
+}
+
 test "a free item stays free beside wider discounts" {
   discounts: List<Discount> = [off(1.00, []), off(1.00, ["A", "B"]), off(2.00, ["A"])]
   expect nets([("A", 2.00), ("B", 5.00), ("C", 4.00)], discounts) == [0.00, 3.50, 3.50]
