@@ -114,3 +114,26 @@ test "discounts that can all be fitted on their items are never refused" (seed: 
   expect priced.sum(each => each.net.units) == left.sum()
   expect priced.all(each => Set.of(each.shares.map(share => share.code)).size == each.shares.size)
 }
+
+test "coupons that could each have a unit to itself are never refused, in any order" (seed: u64) {
+  var rng = random.new(seed)
+  items = List.filled_by(rng.below(8), _ => Item {
+    code: "I{rng.below(2)}",
+    price: cents(rng.below(500)),
+    description: "",
+  })
+
+  var coupons = items.map(item => Discount {
+    kind: :coupon,
+    code: "C",
+    amount: cents(rng.below(item.price.units + 1)),
+    earned_by: [item.code],
+  })
+
+  rng.shuffle(edit coupons)
+
+  // None is split between two units, either.
+  shares = price_items(items, coupons).flat_map(priced => priced.shares.map(share => share.amount))
+  expect shares.sorted()
+    == coupons.map(each => Usd(each.amount)).filter(amount => amount > 0).sorted()
+}
