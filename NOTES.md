@@ -9,6 +9,10 @@
   that took the last payment. Each drawer expects just the cash that went into it.
 - **May a coupon be worth more than its items?** Here it may not: the basket is reported and left
   out of the sales, since the rest would have to come off items that didn't earn it.
+- **Which unit earned a discount, of several with one code?** A line names only the code, so a rule
+  below picks, even a unit that was scanned later. It can miss a tight fit: coupons of 3.00, 3.00,
+  2.00, 2.00 and 2.00 on two units at 6.00 are reported and left out. Letting a coupon spill onto a
+  second unit would sell that basket.
 - **Are there returns?** SPEC.md names none, so only a whole sale can be canceled.
 
 ## Rules that must always hold
@@ -44,7 +48,8 @@
 - Discounts that name fewer items are spread first, and those on the whole basket last. Each is split
   by what's left to pay on its items. Odd cents go to the largest remainders, then to earlier items.
 - If a discount doesn't fit on what's left, earlier ones that share its items make just enough room,
-  by falling more on their other items.
+  by falling more on their other items. If that isn't enough, they're all spread afresh, largest
+  first, with those on the whole basket still last.
 - Cash that moves with no drawer open is a problem, and starts a drawer with a float of 0.00.
 - An OPEN with no CLOSE before it starts a new drawer, and leaves the last one unclosed.
 - A drawer that's over or short is shown as such, and doesn't change the exit code.

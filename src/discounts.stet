@@ -24,26 +24,38 @@ pub fn price_items(items: [Item], discounts: [Discount]) -> List<PricedItem> {
   claim if succeeds { result.map(priced => priced.item) == items }
   claim if succeeds { carries(result, discounts) }
 
-  var priced = items.map(item => PricedItem { item, shares: [], net: item.price })
-
-  // Narrow discounts go first, so that a wide one can't use up the only item that they could go on.
+  // Narrow discounts go first, since they have the least choice of items.
   narrowest_first = discounts.sorted_by(each => (each.earned_by.is_empty(), each.earned_by.size))
+  spread_in_order(items, narrowest_first) catch _ {
+    // Small discounts may have taken the only units that a large one would fit on.
+    spread_in_order(
+      items,
+      discounts.sorted_by(each => (each.earned_by.is_empty(), -each.amount.units)),
+    )
+  }
+}
+
+fn spread_in_order(items: [Item], discounts: [Discount]) -> List<PricedItem> {
+  claim if succeeds {
+    result.map(priced => priced.item) == items and carries(result, discounts)
+  }
+
+  var priced = items.map(item => PricedItem { item, shares: [], net: item.price })
   var earners = List<List<Size>>()  // the items that earned each discount so far
-  for at, discount in narrowest_first {
+  for at, discount in discounts {
     invariant priced.map(each => each.item) == items
     invariant every kind: DiscountKind, code: Text {
-      carried(priced, kind, code)
-        == narrowest_first[..at].sum(each => worth_as(each, items, kind, code))
+      carried(priced, kind, code) == discounts[..at].sum(each => worth_as(each, items, kind, code))
     }
 
     invariant priced.sum(each => each.net)
-      == items.sum(item => Usd(item.price)) - narrowest_first[..at].sum(each => worth(each, items))
-    invariant earners.size == at and are_earners(earners, items, narrowest_first)
-    invariant are_shares_of(priced, narrowest_first)
+      == items.sum(item => Usd(item.price)) - discounts[..at].sum(each => worth(each, items))
+    invariant earners.size == at and are_earners(earners, items, discounts)
+    invariant are_shares_of(priced, discounts)
 
     is_earner = find_earners(priced, discount)
     if is_earner.has(true) {
-      make_room(edit priced, discount.amount, is_earner, earners, proof_only(narrowest_first))
+      make_room(edit priced, discount.amount, is_earner, earners, proof_only(discounts))
     }
 
     spread(edit priced, discount, at, is_earner)

@@ -35,6 +35,13 @@ test "small coupons don't crowd out a large one that's rung up after them" {
   expect nets([("A", 5.00), ("A", 2.00)], [off(2.00, ["A"]), off(5.00, ["A"])]) == [0.00, 0.00]
 }
 
+test "a coupon doesn't spill onto a second unit, even if that would fit them all" {
+  amounts: List<Amount> = [3.00, 3.00, 2.00, 2.00, 2.00]
+  expect nets([("A", 6.00), ("A", 6.00)], amounts.map(amount => off(amount, [
+    "A",
+  ]))) fails TooLarge { .. }
+}
+
 test "a free item stays free beside wider discounts" {
   discounts: List<Discount> = [off(1.00, []), off(1.00, ["A", "B"]), off(2.00, ["A"])]
   expect nets([("A", 2.00), ("B", 5.00), ("C", 4.00)], discounts) == [0.00, 3.50, 3.50]
