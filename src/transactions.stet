@@ -53,6 +53,11 @@ pub fn cut(journal: Journal) -> List<Transaction> {
   // Whatever was rung up is in just one of them, in order.
   claim result.flat_map(each => each.steps) == journal.entries.flat_map(line => steps_in(line))
 
+  // So is each payment, in its own tender, and change isn't mistaken for a refund.
+  claim result.flat_map(each => each.payments)
+    == journal.entries.flat_map(line => payments_on(line))
+  claim result.sum(each => each.change_given) == journal.entries.sum(line => change_on(line))
+
   var cutter = Cutter {}
   for at, each in journal.entries {
     invariant cutter.money() == journal.entries[..at].sum(line => money_taken(line.event))
@@ -66,6 +71,8 @@ pub fn cut(journal: Journal) -> List<Transaction> {
     }
 
     invariant cutter.steps() == journal.entries[..at].flat_map(line => steps_in(line))
+    invariant cutter.payments() == journal.entries[..at].flat_map(line => payments_on(line))
+    invariant cutter.change() == journal.entries[..at].sum(line => change_on(line))
 
     cutter.follow(each)
   }
@@ -80,6 +87,8 @@ fn Cutter.follow(edit self, line: Entry) {
   claim if line.event is :training { self == old self }
   claim @money() == (old self).money() + money_taken(line.event)
   claim @steps() == (old self).steps() + steps_in(line)
+  claim @payments() == (old self).payments() + payments_on(line)
+  claim @change() == (old self).change() + change_on(line)
   claim every id: LineId {
     @all().count(each => each.id == id)
       <= (old self).all().count(each => each.id == id) + if line.id == id { 1 } else { 0 }
@@ -168,10 +177,26 @@ spec fn steps_in(line: Entry) -> [Step] {
   if line.event is :ring(change) { [Step { line: line.id, change }] } else { [] }
 }
 
+spec fn payments_on(line: Entry) -> [Payment] {
+  if line.event is :pay(payment) { [payment] } else { [] }
+}
+
+spec fn change_on(line: Entry) -> Usd {
+  if line.event is :give_change(amount) { amount } else { 0 }
+}
+
 spec fn Cutter.all(self) -> [Transaction] {
   if @open is some(open) { @closed + [open] } else { @closed }
 }
 
 spec fn Cutter.steps(self) -> [Step] {
   @closed.flat_map(each => each.steps) + if @open is some(open) { open.steps } else { [] }
+}
+
+spec fn Cutter.payments(self) -> [Payment] {
+  @closed.flat_map(each => each.payments) + if @open is some(open) { open.payments } else { [] }
+}
+
+spec fn Cutter.change(self) -> Usd {
+  @closed.sum(each => each.change_given) + if @open is some(open) { open.change_given } else { 0 }
 }
