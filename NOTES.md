@@ -4,7 +4,14 @@
 - **What do the real journals look like?** SPEC.md gives no format, so README.md defines one.
   Another vendor's journals would need converting to it.
 - **Is a basket sold if a restart cuts it off after it was paid for?** Here it is, if the money
-  matches to the cent. If the cashier then rings it up afresh and is paid again, that's a second sale.
+  matches to the cent and wasn't handed back. If the cashier then rings it up afresh and is paid
+  again, that's a second sale, and no problem is reported. If it's resumed and cut off again with no
+  new payment, it's no sale, and its money is reported.
+- **Which transaction does a RESUME name after a restart?** Here, the one that was cut off. If it
+  names the earlier suspension, a part payment from before the restart isn't carried over, and the
+  basket's money is reported.
+- **Does a finished sale stand if its basket is resumed a second time, and refunded there?** Here it
+  does, and the refund is reported as too much. Only a POSTVOID of its own transactions cancels it.
 - **Where does a basket count if two registers each took part of the payment?** Here, at the one
   that took the last payment. Each drawer expects just the cash that went into it.
 - **May a coupon be worth more than its items?** Here it may not: the basket is reported and left
@@ -37,10 +44,12 @@
   don't mark a drawer.
 - A basket that's still open when its journal ends, or when the next basket begins, is no sale.
 - An empty basket is no sale. One with nothing to pay counts where it was finished.
-- A void that matches nothing is a problem, but the sale counts if it balances.
+- A void that matches nothing is a problem, but the sale counts if it balances. It isn't reported in
+  a basket that was canceled or never finished.
 - If a basket is resumed twice and paid for twice, a transaction with an END counts before one that a
   restart cut off, and then the earlier by the clocks. The other's money is a problem.
 - A POSTVOID also cancels any transaction that resumed the one that it names.
+- Nothing checks that a RESUME or a POSTVOID comes after the transaction that it names.
 - A refund has to equal what the basket took, but may be in another tender.
 - Discounts are matched to the items that are in the basket at the end. One falls on those of its
   items that are left, and lapses if none is. Of several units with a code, it takes those with the

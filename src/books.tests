@@ -190,6 +190,25 @@ test "a basket that a restart cut off is no sale once its payment is handed back
   expect at_r1("{again}; CANCEL") == ["R1#4 sold 3.00 at R1", "R1#4 recovered", "R1#7 canceled"]
 }
 
+test "a paid basket that's cut off a second time is reported" {
+  expect at_r1("BEGIN; SCAN A 3.00; PAY card 3.00; RESTART; RESUME R1#1; RESTART")
+    == ["R1#1 unexplained_money(3.00)", "R1#5 cut_off"]
+}
+
+test "a part payment isn't carried over by resuming the suspension from before it" {
+  expect at_r1("{suspended}; RESUME R1#1; PAY card 1.00; RESTART; RESUME R1#1; PAY card 2.00; END")
+    == [
+      "R1#1 unexplained_money(3.00)",
+      "R1#4 refused(unbalanced(3.00, 1.00))",
+      "R1#7 refused(unbalanced(3.00, 2.00))",
+    ]
+}
+
+test "a finished sale stands if its basket is resumed again and refunded" {
+  expect at_r1("{suspended}; RESUME R1#1; PAY card 3.00; END; RESUME R1#1; CANCEL card 3.00")
+    == ["R1#4 sold 3.00 at R1", "R1#1 unexplained_money(-3.00)", "R1#7 canceled"]
+}
+
 test "a restart between baskets changes nothing" {
   expect at_r1("{card_sale}; RESTART") == ["R1#1 sold 3.00 at R1"]
 }
