@@ -70,12 +70,8 @@ pub fn follow(journal: Journal, edit findings: List<Finding>) -> List<Drawer> {
     spec last_at = drawers.size - 1
     prove drawers.flat_map(drawer => drawer.lines)
       == journal.entries[..at].filter(each => needs_drawer(each.event))
-    prove before.flat_map(drawer => drawer.lines)
-      == before[..last_at].flat_map(drawer => drawer.lines) + before[last_at].lines
     drawers[drawers.size - 1].record(line)
     prove drawers == before[..last_at] + [drawers[last_at]]
-    prove drawers.flat_map(drawer => drawer.lines)
-      == before[..last_at].flat_map(drawer => drawer.lines) + drawers[last_at].lines
   }
 
   drawers

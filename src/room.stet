@@ -20,8 +20,6 @@ fn make_room(
   claim are_shares_of(items, discounts) and is_same_in_all(items, old items)
 
   loop {
-    invariant are_shares_of(items, discounts) and is_same_in_all(items, old items)
-
     shortfall = amount - Usd.units(cents_left(items, is_wanted).sum())
     if shortfall <= 0 { return }
     move = next_move(items, earners, is_wanted, shortfall) else return
