@@ -36,6 +36,11 @@ pub fn price_items(items: [Item], discounts: [Discount]) -> List<PricedItem> {
 }
 
 fn spread_in_order(items: [Item], discounts: [Discount]) -> List<PricedItem> {
+  // A discount on the whole basket can go anywhere, so it mustn't take room that another needs.
+  proved require every at in 1..discounts.size {
+    if discounts[at - 1].earned_by.is_empty() { discounts[at].earned_by.is_empty() }
+  }
+
   claim if succeeds {
     result.map(priced => priced.item) == items and carries(result, discounts)
   }

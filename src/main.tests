@@ -166,6 +166,28 @@ test "the JSON gives the sale and each payment its own register, and marks a dra
   })
 }
 
+test "an offer on the whole basket goes last when the discounts are spread afresh" with scenarios {
+  with_journal(
+    "BEGIN; SCAN A 3.00; SCAN A 3.00; SCAN B 10.00; COUPON M 1.00 A; COUPON M 1.00 A;"
+      + "COUPON N 3.00 A; OFFER W 5.50; PAY card 5.50; END",
+    () => {
+      expect run_command("r1.log") == CommandResult {
+        stdout: """
+          Sale R1#1 at R1, 2027-01-08T09:00:09
+                0.00  A (3.00 - 3.00 coupon N)
+                0.50  A (3.00 - 1.00 coupon M - 1.00 coupon M - 0.50 offer W)
+                5.00  B (10.00 - 5.00 offer W)
+                5.50  total
+                5.50  paid by card
+
+          1 sale, 5.50 in all
+
+          """,
+      }
+    },
+  )
+}
+
 const readme: [u8] = embed "../README.md"
 const example_r1: [u8] = embed "../example/r1.log"
 const example_r2: [u8] = embed "../example/r2.log"
