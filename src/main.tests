@@ -188,6 +188,29 @@ test "an offer on the whole basket goes last when the discounts are spread afres
   )
 }
 
+test "a coupon that's worth more than its item leaves overage, and the sale counts" with scenarios {
+  with_journal(
+    "BEGIN; SCAN A 0.99 Floss; SCAN B 25.00 Razor; COUPON M 1.00 A; PAY card 24.99; END",
+    () => {
+      expect run_command("r1.log") == CommandResult {
+        stdout: """
+          Sale R1#1 at R1, 2027-01-08T09:00:05
+                0.00  A Floss (0.99 - 0.99 coupon M)
+               25.00  B Razor
+               -0.01  overage on coupon M
+               24.99  total
+               24.99  paid by card
+
+          1 sale, 24.99 in all
+
+          note: R1#1: coupon M has 0.01 of overage
+
+          """,
+      }
+    },
+  )
+}
+
 const readme: [u8] = embed "../README.md"
 const example_r1: [u8] = embed "../example/r1.log"
 const example_r2: [u8] = embed "../example/r2.log"
