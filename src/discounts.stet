@@ -77,11 +77,15 @@ pub spec fn carries(priced: [PricedItem], discounts: [Discount]) -> Bool {
   (every kind: DiscountKind, code: Text {
     carried(priced, kind, code) == discounts.sum(each => worth_as(each, items, kind, code))
   })
-    and priced.sum(each => each.net)
-      == items.sum(item => Usd(item.price)) - discounts.sum(each => worth(each, items))
+    and priced.sum(each => each.net) == subtotal(items, discounts)
     and every each in priced {
       every share in each.shares { is_earned(share, each.item, discounts) }
     }
+}
+
+// What the register asks for before tax, wherever the discounts fall.
+pub spec fn subtotal(items: [Item], discounts: [Discount]) -> Usd {
+  items.sum(item => Usd(item.price)) - discounts.sum(each => worth(each, items))
 }
 
 spec fn carried(items: [PricedItem], kind: DiscountKind, code: Text) -> Usd {

@@ -63,13 +63,13 @@ pub fn Sale.of(
     }
   }
 
-  // A basket that can be priced is refused only if it's empty, or isn't paid for exactly.
-  claim if discounts.price_items(basket.items, basket.discounts) returns priced {
-    succeeds
-      == (priced.size > 0
-        and priced.sum(each => each.net) + basket.tax
-          == (old tendered).payments.sum(each => each.payment.amount) - (old tendered).change)
-  }
+  // However its discounts fall, a basket is refused only if it's empty, comes to less than 0.00 or
+  // isn't paid for exactly.
+  spec due = discounts.subtotal(basket.items, basket.discounts) + basket.tax
+  claim succeeds
+    == (basket.items.size > 0
+      and due >= 0
+      and due == (old tendered).payments.sum(each => each.payment.amount) - (old tendered).change)
 
   if basket.items.is_empty() { fail Refusal.no_items }
   items = discounts.price_items(basket.items, basket.discounts) catch e {
