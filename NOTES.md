@@ -14,26 +14,20 @@
   does, and the refund is reported as too much. Only a POSTVOID of its own transactions cancels it.
 - **Where does a basket count if two registers each took part of the payment?** Here, at the one
   that took the last payment. Each drawer expects just the cash that went into it.
-- **May a coupon be worth more than its items?** Here it may not: the basket is reported and left
-  out of the sales, since the rest would have to come off items that didn't earn it.
-- **Which unit earned a discount, of several with one code?** A line names only the code, so a rule
-  below picks, even a unit that was scanned later. It can miss a tight fit: coupons of 3.00, 3.00,
-  2.00, 2.00 and 2.00 on two units at 6.00 are reported and left out. Letting a coupon spill onto a
-  second unit would sell that basket.
 - **Are there returns?** SPEC.md names none, so only a whole sale can be canceled.
 
 ## Rules that must always hold
-1. Each completed sale equals its payments minus change, to the cent.
+1. Each sale's items, less its overage, plus tax, equal its payments minus change, to the cent.
 2. A resumed basket counts once, at the register that took payment.
 3. A void cancels only one earlier matching item.
 4. Training sales count for nothing, in the sales or in a drawer.
-5. A discount comes off only the items that earned it, adds up to the cent, and takes no item below
-   zero. A sale carries each discount that stands in its basket once, and a repriced offer replaces
-   the earlier one.
+5. Each discount that stands is in its sale once and in full, on items that earned it or as overage.
+   It takes no item below zero, and a repriced offer replaces the earlier one.
 6. A drawer is expected to hold its float, plus the cash that went into it, less the cash that came
    out, in its own shift.
 7. No money goes missing silently: whatever a basket took is in a sale, was handed back, or is
    reported.
+8. A basket that balances at 0.00 or more is never refused for its discounts.
 
 ## Other rules
 - Lines are ordered by their numbers, and baskets joined by their RESUMEs, so clocks needn't agree.
@@ -52,13 +46,17 @@
 - Nothing checks that a RESUME or a POSTVOID comes after the transaction that it names.
 - A refund has to equal what the basket took, but may be in another tender.
 - Discounts are matched to the items that are in the basket at the end. One falls on those of its
-  items that are left, and lapses if none is. Of several units with a code, it takes those with the
-  most left to pay.
+  items that are left, and lapses if none is. A line can't tell which of several units with a code
+  earned it, so it takes those with the most left to pay, even one that was scanned later.
 - Discounts that name fewer items are spread first, and those on the whole basket last. Each is split
   by what's left to pay on its items. Odd cents go to the largest remainders, then to earlier items.
 - If a discount doesn't fit on what's left, earlier ones that share its items make just enough room,
   by falling more on their other items. If that isn't enough, they're all spread afresh, largest
   first, with those on the whole basket still last.
+- If neither order fits, the first is kept, with overage. A sale's overage is listed and noted in the
+  order of spreading.
+- A basket whose total, with tax, would be below 0.00 is no sale, whatever was handed back. The
+  problem names the first discount that didn't fit when they were spread largest first.
 - Cash that moves with no drawer open is a problem, and starts a drawer with a float of 0.00.
 - An OPEN with no CLOSE before it starts a new drawer, and leaves the last one unclosed.
 - A drawer that's over or short is shown as such, and doesn't change the exit code.

@@ -1,3 +1,5 @@
+import ./discounts { Overage }
+import ./findings { Issue }
 import ./helpers { books_of, journal }
 
 // Describes each sale, and then each finding. R1 starts with its drawer open.
@@ -119,6 +121,17 @@ test "a basket that's paid for at two registers counts at the first" {
       "R1#3 unmatched_void",
       "R2#1 already_sold(R3#1)",
     ]
+}
+
+test "overage is noted once, at the receipt of the transaction that's the sale" {
+  paid = "RESUME R1#1; PAY card 2.99; RESTART"
+  expect at_r1("BEGIN; SCAN A 3.00; SCAN B 0.99; COUPON M 1.00 B; SUSPEND; {paid}; {paid}") == [
+    "R1#6 sold 2.99 at R1",
+    "R1#1 unexplained_money(2.99)",
+    "R1#6 recovered",
+    "R1#6 {Issue.overage(Overage { kind: :coupon, code: "M", amount: 0.01 })}",
+    "R1#9 already_sold(R1#6)",
+  ]
 }
 
 test "a basket that nobody resumes, except in training, is no sale" {

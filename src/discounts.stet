@@ -2,7 +2,7 @@
 part room
 
 import ./entry { Discount, DiscountKind, Item }
-import ./money { Usd }
+import ./money { Amount, Usd }
 
 // One item's part of a discount. `turn` is that discount's place in the order of spreading, which
 // tells two coupons with one code apart.
@@ -17,44 +17,61 @@ pub type PricedItem {
   claim 0 <= @net <= @item.price
   claim every share in @shares { share.amount > 0 }
 
-// A discount is worth more than its items can bear, however the others are split among theirs.
+// What's left of a discount once its units are at 0.00. It comes off the total, and off no item.
+pub data Overage { kind: DiscountKind, code: Text, amount: Shortfall }
+
+// The overage is in the order of spreading.
+pub data Pricing { items: List<PricedItem>, overage: List<Overage> }
+
+pub fn Pricing.subtotal(self) -> Usd {
+  @items.sum(priced => priced.net) - @overage.sum(each => Usd(each.amount))
+}
+
+// The discounts are worth more than the items and the tax. `code` is that of one that doesn't fit.
 pub data TooLarge { code: Text }
 
-pub fn price_items(items: [Item], discounts: [Discount]) -> List<PricedItem> {
-  claim if succeeds { result.map(priced => priced.item) == items }
-  claim if succeeds { carries(result, discounts) }
+pub fn price_items(items: [Item], discounts: [Discount], tax: Amount) -> Pricing {
+  claim fails == (subtotal(items, discounts) + tax < 0)
+  claim if succeeds { result.items.map(priced => priced.item) == items }
+  claim if succeeds { carries(result.items, result.overage, discounts) }
 
   // Narrow discounts go first, since they have the least choice of items.
   narrowest_first = discounts.sorted_by(each => (each.earned_by.is_empty(), each.earned_by.size))
-  spread_in_order(items, narrowest_first) catch _ {
-    // Small discounts may have taken the only units that a large one would fit on.
-    spread_in_order(
-      items,
-      discounts.sorted_by(each => (each.earned_by.is_empty(), -each.amount.units)),
-    )
-  }
+  usual = spread_in_order(items, narrowest_first)
+  if usual.overage.is_empty() { return usual }
+
+  // Small discounts may have taken the only units that a large one would fit on.
+  largest_first = discounts.sorted_by(each => (each.earned_by.is_empty(), -each.amount.units))
+  afresh = spread_in_order(items, largest_first)
+  prove subtotal(items, largest_first) == subtotal(items, discounts)
+  misfit = afresh.overage.first() else return afresh
+
+  if usual.subtotal() + tax < 0 { fail TooLarge { code: misfit.code } }
+  usual
 }
 
-fn spread_in_order(items: [Item], discounts: [Discount]) -> List<PricedItem> {
+fn spread_in_order(items: [Item], discounts: [Discount]) -> Pricing {
   // A discount on the whole basket can go anywhere, so it mustn't take room that another needs.
   proved require every at in 1..discounts.size {
     if discounts[at - 1].earned_by.is_empty() { discounts[at].earned_by.is_empty() }
   }
 
-  claim if succeeds {
-    result.map(priced => priced.item) == items and carries(result, discounts)
-  }
+  claim result.items.map(priced => priced.item) == items
+  claim carries(result.items, result.overage, discounts)
+  claim if result.overage.is_empty() { subtotal(items, discounts) >= 0 }
 
   var priced = items.map(item => PricedItem { item, shares: [], net: item.price })
+  var overage = List<Overage>()
   var earners = List<List<Size>>()  // the items that earned each discount so far
   for at, discount in discounts {
     invariant priced.map(each => each.item) == items
     invariant every kind: DiscountKind, code: Text {
-      carried(priced, kind, code) == discounts[..at].sum(each => worth_as(each, items, kind, code))
+      carried(priced, kind, code) + left_over(overage, kind, code)
+        == discounts[..at].sum(each => worth_as(each, items, kind, code))
     }
 
-    invariant priced.sum(each => each.net)
-      == items.sum(item => Usd(item.price)) - discounts[..at].sum(each => worth(each, items))
+    invariant priced.sum(each => each.net) - overage.sum(each => Usd(each.amount))
+      == subtotal(items, discounts[..at])
     invariant earners.size == at and are_earners(earners, items, discounts)
     invariant are_shares_of(priced, discounts)
 
@@ -63,21 +80,28 @@ fn spread_in_order(items: [Item], discounts: [Discount]) -> List<PricedItem> {
       make_room(edit priced, discount.amount, is_earner, earners, proof_only(discounts))
     }
 
-    spread(edit priced, discount, at, is_earner)
+    rest = spread(edit priced, discount, at, is_earner)
+    if rest > 0 {
+      overage.push(Overage { kind: discount.kind, code: discount.code, amount: rest })
+    }
+
     earners.push(positions_of(is_earner))
   }
 
-  priced
+  Pricing { items: priced, overage }
 }
 
-// The items carry each of these discounts once and in full, and nothing else. The reports only say
-// which kind and code a share is from, so coupons with one code are taken together.
-pub spec fn carries(priced: [PricedItem], discounts: [Discount]) -> Bool {
+// The items and the overage carry each of these discounts once and in full, and nothing else. The
+// reports only say which kind and code a share is from, so coupons with one code are taken
+// together.
+pub spec fn carries(priced: [PricedItem], overage: [Overage], discounts: [Discount]) -> Bool {
   items = priced.map(each => each.item)
   (every kind: DiscountKind, code: Text {
-    carried(priced, kind, code) == discounts.sum(each => worth_as(each, items, kind, code))
+    carried(priced, kind, code) + left_over(overage, kind, code)
+      == discounts.sum(each => worth_as(each, items, kind, code))
   })
-    and priced.sum(each => each.net) == subtotal(items, discounts)
+    and priced.sum(each => each.net) - overage.sum(each => Usd(each.amount))
+      == subtotal(items, discounts)
     and every each in priced {
       every share in each.shares { is_earned(share, each.item, discounts) }
     }
@@ -90,6 +114,10 @@ pub spec fn subtotal(items: [Item], discounts: [Discount]) -> Usd {
 
 spec fn carried(items: [PricedItem], kind: DiscountKind, code: Text) -> Usd {
   items.sum(priced => priced.shares.sum(share => amount_as(share, kind, code)))
+}
+
+spec fn left_over(overage: [Overage], kind: DiscountKind, code: Text) -> Usd {
+  overage.sum(each => if each.kind == kind and each.code == code { Usd(each.amount) } else { 0 })
 }
 
 spec fn amount_as(share: Share, kind: DiscountKind, code: Text) -> Usd {
@@ -130,9 +158,9 @@ spec fn are_earners(earners: [List<Size>], items: [Item], discounts: [Discount])
   }
 }
 
-// Takes a discount off its items, in proportion to what's left to pay on each. It lapses if they
-// have all been voided.
-fn spread(edit items: List<PricedItem>, discount: Discount, turn: Size, is_earner: [Bool]) {
+// Takes a discount off its items, in proportion to what's left to pay on each, and returns the part
+// that doesn't fit. It lapses if they have all been voided.
+fn spread(edit items: List<PricedItem>, discount: Discount, turn: Size, is_earner: [Bool]) -> Usd {
   proved require marks_earners(is_earner, items.map(priced => priced.item), discount)
   claim items.size == old items.size
   claim every at in 0..items.size { items[at].item == (old items)[at].item }
@@ -142,17 +170,22 @@ fn spread(edit items: List<PricedItem>, discount: Discount, turn: Size, is_earne
     covers(discount, items[at].item) or items[at] == (old items)[at]
   }
 
-  claim if succeeds and (old items).any(priced => covers(discount, priced.item)) {
-    items.sum(priced => priced.net) == (old items).sum(priced => priced.net) - discount.amount
+  spec taken = worth(discount, (old items).map(priced => priced.item)) - result
+  claim result >= 0
+    and items.sum(priced => priced.net) == (old items).sum(priced => priced.net) - taken
+
+  // Some is left only if its units are all at 0.00.
+  claim if result > 0 {
+    every at in 0..items.size {
+      if is_earner[at] { items[at].net == 0 }
+    }
   }
 
   // What comes off is recorded under the discount's own kind and code.
   claim every kind: DiscountKind, code: Text {
-    if succeeds {
-      carried(items, kind, code)
-        == carried(old items, kind, code)
-          + worth_as(discount, (old items).map(priced => priced.item), kind, code)
-    }
+    carried(items, kind, code)
+      == carried(old items, kind, code)
+        + (if discount.kind == kind and discount.code == code { taken } else { 0 })
   }
 
   claim every at in 0..items.size {
@@ -162,11 +195,12 @@ fn spread(edit items: List<PricedItem>, discount: Discount, turn: Size, is_earne
     }
   }
 
-  if discount.amount == 0 or not is_earner.has(true) { return }
+  if discount.amount == 0 or not is_earner.has(true) { return 0 }
 
   weights = cents_left(items, is_earner)
-  if discount.amount.units > weights.sum() { fail TooLarge { code: discount.code } }
-  amounts = Usd(discount.amount).split_by_weights(weights) else panic("an earner has a price")
+  fitting = min(Usd(discount.amount), Usd.units(weights.sum()))
+  if fitting == 0 { return discount.amount }
+  amounts = fitting.split_by_weights(weights) else panic("an earner has a price")
 
   for at, amount in amounts {
     invariant every kind: DiscountKind, code: Text {
@@ -178,6 +212,8 @@ fn spread(edit items: List<PricedItem>, discount: Discount, turn: Size, is_earne
     if amount == 0 { continue }
     items[at].take_off(Share { kind: discount.kind, code: discount.code, amount, turn })
   }
+
+  discount.amount - fitting
 }
 
 // What's left to pay on each item that's marked, and 0 for the others.

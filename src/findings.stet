@@ -1,4 +1,5 @@
 // What a person should know about the journals, besides the sales and the drawers.
+import ./discounts { Overage }
 import ./entry { LineId }
 import ./money { Usd }
 import ./sale { Refusal }
@@ -18,6 +19,7 @@ pub type Issue =
   | nothing_to_post_void(LineId, refunded: Usd)
   | cut_off
   | recovered
+  | overage(Overage)
   | never_resumed
   | nothing_to_resume(LineId)
   | already_sold(receipt: LineId)
@@ -31,7 +33,7 @@ pub fn Issue.severity(self) -> Severity {
 
   match self {
     :unfinished | :cut_off | :recovered | :never_resumed | :refused(:no_items) => :note
-    :canceled | :post_voided => :note
+    :canceled | :post_voided | :overage(_) => :note
     :nothing_to_post_void(_, _) | :drawer_not_open => :problem
     :lines_missing(_) | :copies_differ | :incomplete | :nothing_to_resume(_) => :problem
     :unmatched_void | :refused(_) | :already_sold(_) | :unexplained_money(_) => :problem
@@ -52,6 +54,7 @@ pub fn Issue.message(self) -> Text {
       "{refunded} was handed back for {id}, which isn't in these journals"
     :cut_off => "no sale: a restart cut the basket off"
     :recovered => "counted as a sale: a restart cut the basket off after it was paid in full"
+    :overage(overage) => "{overage.kind} {overage.code} has {overage.amount} of overage"
     :never_resumed => "no sale: the basket was suspended and never resumed"
     :nothing_to_resume(id) => "no sale: RESUME {id} doesn't lead back to the basket's start"
     :already_sold(receipt) => "no sale: the basket is already counted, as {receipt}"

@@ -21,6 +21,7 @@ data SaleRecord {
   register: Text,
   time: Text,
   items: List<ItemRecord>,
+  overage: List<ShareRecord>,
   tax: Usd,
   total: Usd,
   payments: List<PaymentRecord>,
@@ -66,7 +67,8 @@ fn sale_record(sold: Sale) -> SaleRecord {
   claim shows_sale(result, sold)
 
   // The record itself balances, and not only the sale that it's made from.
-  claim result.total == result.items.sum(item => item.net) + result.tax
+  claim result.total
+    == result.items.sum(item => item.net) - result.overage.sum(each => each.amount) + result.tax
   claim result.total == result.payments.sum(payment => payment.amount) - result.change
 
   SaleRecord {
@@ -74,6 +76,11 @@ fn sale_record(sold: Sale) -> SaleRecord {
     register: sold.register,
     time: sold.receipt.time,
     items: sold.items.map(priced => item_record(priced)),
+    overage: sold.overage.map(each => ShareRecord {
+      kind: each.kind,
+      code: each.code,
+      amount: each.amount,
+    }),
     tax: sold.tax,
     total: sold.total,
     payments: sold.tendered.payments.map(each => PaymentRecord {
@@ -134,6 +141,8 @@ spec fn shows_sale(record: SaleRecord, sold: Sale) -> Bool {
     and record.items.map(
       each => each.discounts.map(share => (share.kind, share.code, share.amount))
     ) == sold.items.map(each => each.shares.map(share => (share.kind, share.code, share.amount)))
+    and record.overage.map(each => (each.kind, each.code, each.amount))
+      == sold.overage.map(each => (each.kind, each.code, Usd(each.amount)))
     and record.payments.map(each => (each.register, each.tender, each.amount))
       == sold.tendered.payments.map(
         each => (each.register, each.payment.tender, Usd(each.payment.amount))

@@ -43,8 +43,8 @@ test "the JSON has each sale, drawer and finding" with scenarios {
         + `{"code":"A","description":"Soap","price":3.00,"discounts":[`
         + `{"kind":"coupon","code":"C","amount":0.25},{"kind":"offer","code":"X","amount":0.73}],`
         + `"net":2.02},{"code":"B","description":"","price":1.00,"discounts":[`
-        + `{"kind":"offer","code":"X","amount":0.27}],"net":0.73}],"tax":0.20,"total":2.95,`
-        + `"payments":[{"register":"R1","tender":"gift","amount":1.00},`
+        + `{"kind":"offer","code":"X","amount":0.27}],"net":0.73}],"overage":[],"tax":0.20,`
+        + `"total":2.95,"payments":[{"register":"R1","tender":"gift","amount":1.00},`
         + `{"register":"R1","tender":"cash","amount":5.00}],"change":3.05}],"sales_total":2.95,`
         + `"drawers":[{"drawer":"R1#1","register":"R1","opened":"2027-01-08T09:00:00",`
         + `"closed":"2027-01-08T09:00:11","cash":{"float":50.00,"payments":5.00,"paid_in":0.00,`
@@ -150,8 +150,8 @@ test "the JSON gives the sale and each payment its own register, and marks a dra
       exit_code: 1,
       stderr: "rebuild-sales: the report lists problems\n",
       stdout: `{"sales":[{"receipt":"R3#1","register":"R2","time":"2027-01-08T11:00:01","items":[`
-        + `{"code":"A","description":"","price":3.00,"discounts":[],"net":3.00}],"tax":0.00,`
-        + `"total":3.00,"payments":[{"register":"R1","tender":"cash","amount":1.00},`
+        + `{"code":"A","description":"","price":3.00,"discounts":[],"net":3.00}],"overage":[],`
+        + `"tax":0.00,"total":3.00,"payments":[{"register":"R1","tender":"cash","amount":1.00},`
         + `{"register":"R2","tender":"card","amount":2.00}],"change":0.00}],"sales_total":3.00,`
         + `"drawers":[{"drawer":"R1#1","register":"R1","opened":"2027-01-08T09:00:00",`
         + `"closed":"2027-01-08T09:00:06","cash":{"float":10.00,"payments":1.00,"paid_in":0.00,`
@@ -204,6 +204,82 @@ test "a coupon that's worth more than its item leaves overage, and the sale coun
           1 sale, 24.99 in all
 
           note: R1#1: coupon M has 0.01 of overage
+
+          """,
+      }
+    },
+  )
+}
+
+test "the JSON lists every sale's overage" with scenarios {
+  with_journal(
+    "BEGIN; SCAN A 0.99 Floss; COUPON M 1.00 A; TAX 0.08; PAY card 0.07; END;"
+      + "BEGIN; SCAN B 2.00 Soap; PAY card 2.00; END",
+    () => {
+      expect run_command("--json r1.log") == CommandResult {
+        stdout: `{"sales":[{"receipt":"R1#1","register":"R1","time":"2027-01-08T09:00:05","items":[`
+          + `{"code":"A","description":"Floss","price":0.99,"discounts":[`
+          + `{"kind":"coupon","code":"M","amount":0.99}],"net":0.00}],`
+          + `"overage":[{"kind":"coupon","code":"M","amount":0.01}],"tax":0.08,"total":0.07,`
+          + `"payments":[{"register":"R1","tender":"card","amount":0.07}],"change":0.00},`
+          + `{"receipt":"R1#7","register":"R1","time":"2027-01-08T09:00:09","items":[`
+          + `{"code":"B","description":"Soap","price":2.00,"discounts":[],"net":2.00}],`
+          + `"overage":[],"tax":0.00,"total":2.00,`
+          + `"payments":[{"register":"R1","tender":"card","amount":2.00}],"change":0.00}],`
+          + `"sales_total":2.07,"drawers":[],"findings":[`
+          + `{"severity":"note","place":"R1#1","message":"coupon M has 0.01 of overage"}]}`
+          + "\n",
+      }
+    },
+  )
+}
+
+test "overage is shown and noted in the order of spreading" with scenarios {
+  with_journal(
+    "BEGIN; SCAN A 0.99; SCAN B 0.99; SCAN C 5.00; OFFER BOGO 0.99 A B; COUPON M 1.00 A;"
+      + "COUPON N 0.50 B; TAX 0.30; PAY card 4.79; END",
+    () => {
+      expect run_command("r1.log") == CommandResult {
+        stdout: """
+          Sale R1#1 at R1, 2027-01-08T09:00:09
+                0.00  A (0.99 - 0.99 coupon M)
+                0.00  B (0.99 - 0.50 coupon N - 0.49 offer BOGO)
+                5.00  C
+               -0.01  overage on coupon M
+               -0.50  overage on offer BOGO
+                0.30  tax
+                4.79  total
+                4.79  paid by card
+
+          1 sale, 4.79 in all
+
+          note: R1#1: coupon M has 0.01 of overage
+          note: R1#1: offer BOGO has 0.50 of overage
+
+          """,
+      }
+    },
+  )
+}
+
+test "a basket with overage still has to balance, at 0.00 or more" with scenarios {
+  with_journal(
+    "OPEN 100.00; BEGIN; SCAN A 0.99; COUPON M 1.00 A; CHANGE 0.01; END;"
+      + "BEGIN; SCAN A 0.99; SCAN B 25.00; COUPON M 1.00 A; PAY card 25.00; END",
+    () => {
+      expect run_command("r1.log") == CommandResult {
+        exit_code: 1,
+        stderr: "rebuild-sales: the report lists problems\n",
+        stdout: """
+          0 sales, 0.00 in all
+
+          Drawer  Opened               Closed  Expected  Counted  Over
+          R1#1    2027-01-08T09:00:00  -          99.99        -     -
+
+          problem: R1#2: no sale: discount M is worth more than its items
+          problem: R1#2: 0.01 too much was handed back
+          problem: R1#7: no sale: it comes to 24.99, but 25.00 was paid
+          problem: R1#7: 25.00 was taken that belongs to no sale
 
           """,
       }

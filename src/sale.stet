@@ -1,6 +1,6 @@
 // A completed sale. Only this module can make one, so every sale balances.
 import ./basket { Basket }
-import ./discounts { PricedItem }
+import ./discounts { Overage, PricedItem }
 import ./entry { LineId, LocalTime }
 import ./money { Payment, Usd }
 import ./transactions { Transaction }
@@ -19,6 +19,7 @@ pub type Sale {
   pub readonly receipt: Receipt,
   pub readonly register: Text,
   pub readonly items: List<PricedItem>,
+  pub readonly overage: List<Overage>,
   pub readonly tax: Usd,
   pub readonly total: Usd,
   pub readonly tendered: Tendered,
@@ -27,9 +28,10 @@ pub type Sale {
 }
   // It has its basket's items and tax, and every discount that stands in that basket.
   claim @items.map(priced => priced.item) == @basket.items and @tax == @basket.tax
-  claim discounts.carries(@items, @basket.discounts)
-  // It balances.
-  claim @total == @items.sum(priced => priced.net) + @tax
+  claim discounts.carries(@items, @overage, @basket.discounts)
+  // It balances, and the store never pays anyone to take its goods.
+  claim @total == @items.sum(priced => priced.net) - @overage.sum(each => Usd(each.amount)) + @tax
+  claim @total >= 0
   claim @total == @tendered.payments.sum(each => each.payment.amount) - @tendered.change
   // If anyone was paid for it, it doesn't count at a register that took nothing.
   claim if @tendered.payments.any(each => each.payment.amount > 0) {
@@ -72,11 +74,11 @@ pub fn Sale.of(
       and due == (old tendered).payments.sum(each => each.payment.amount) - (old tendered).change)
 
   if basket.items.is_empty() { fail Refusal.no_items }
-  items = discounts.price_items(basket.items, basket.discounts) catch e {
+  pricing = discounts.price_items(basket.items, basket.discounts, basket.tax) catch e {
     fail Refusal.discount_too_large(e.code)
   }
 
-  total = items.sum(priced => priced.net) + basket.tax
+  total = pricing.subtotal() + basket.tax
   paid = tendered.payments.sum(each => each.payment.amount) - tendered.change
   if total != paid { fail Refusal.unbalanced(total, paid) }
 
@@ -89,7 +91,8 @@ pub fn Sale.of(
   Sale {
     receipt,
     register,
-    items,
+    items: pricing.items,
+    overage: pricing.overage,
     tax: basket.tax,
     total,
     tendered,

@@ -42,5 +42,8 @@ test "a sale counts where its last payment was taken, or else where it was finis
 
 test "a sale's total is after its discounts" {
   expect sell([3.00], 0.10, [paid("R1", :card, 2.10)], coupon: 1.00).total == 2.10
-  expect sell([3.00], 0.10, [], coupon: 3.10) fails :discount_too_large("C")
+  expect sell([3.00], 0.10, [], coupon: 3.10).total == 0.00
+  expect sell([3.00], 0.10, [], change: each(0.00, 0.01), coupon: 3.11) fails :discount_too_large(
+    "C"
+  )
 }

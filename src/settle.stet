@@ -36,8 +36,9 @@ pub fn settle(history: History, edit findings: List<Finding>) -> Sale? {
       // Another transaction of the basket has handed the payment back.
       findings.push(Finding { line, issue: :cut_off })
     } else {
-      sold = candidate
       if last.ending is :restarted { findings.push(Finding { line, issue: :recovered }) }
+      for each in candidate.overage { findings.push(Finding { line, issue: :overage(each) }) }
+      sold = candidate
     }
   }
 

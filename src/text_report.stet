@@ -30,6 +30,10 @@ fn sale_text(sold: Sale) -> Text {
 
   var out = "Sale {sold.receipt.id} at {sold.register}, {sold.receipt.time}\n"
   for priced in sold.items { out.add(row(priced.net, item_label(priced))) }
+  for each in sold.overage {
+    out.add(row(-Usd(each.amount), "overage on {each.kind} {each.code}"))
+  }
+
   if sold.tax != 0 { out.add(row(sold.tax, "tax")) }
   out.add(row(sold.total, "total"))
   for each in sold.tendered.payments {

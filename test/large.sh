@@ -50,3 +50,14 @@ BEGIN {
 }' > overlap.log
 "$PROGRAM" overlap.log > out
 expect_line '1 sale, 500.00 in all'
+
+# 2,000 coupons that are each a cent more than a unit.
+awk "$put"'
+BEGIN {
+  put("R1", "BEGIN"); put("R1", "SCAN B 25.00")
+  for (item = 0; item < 2000; item++) { put("R1", "SCAN A 0.99"); put("R1", "COUPON M 1.00 A") }
+  put("R1", "PAY card 5.00"); put("R1", "END")
+}' > overage.log
+"$PROGRAM" overage.log > out
+expect_line '1 sale, 5.00 in all'
+test "$(grep -cxF 'note: R1#1: coupon M has 0.01 of overage' out)" = 2000
