@@ -203,9 +203,9 @@ test "a basket that a restart cut off is no sale once its payment is handed back
   expect at_r1("{again}; CANCEL") == ["R1#4 sold 3.00 at R1", "R1#4 recovered", "R1#7 canceled"]
 }
 
-test "a paid basket that's cut off a second time is reported" {
+test "a paid basket that's cut off a second time is still a sale" {
   expect at_r1("BEGIN; SCAN A 3.00; PAY card 3.00; RESTART; RESUME R1#1; RESTART")
-    == ["R1#1 unexplained_money(3.00)", "R1#5 cut_off"]
+    == ["R1#5 sold 3.00 at R1", "R1#5 recovered"]
 }
 
 test "a part payment isn't carried over by resuming the suspension from before it" {

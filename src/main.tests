@@ -287,6 +287,25 @@ test "a basket with overage still has to balance, at 0.00 or more" with scenario
   )
 }
 
+test "a paid basket that's cut off again elsewhere counts where it was paid" with scenarios {
+  with_journal("BEGIN; SCAN A 4.00; PAY card 4.00; RESTART", () => {
+    write_file("r2.log", "2027-01-08T09:05:00 R2 1 RESUME R1#1\n2027-01-08T09:05:01 R2 2 RESTART\n")
+    expect run_command("r1.log r2.log") == CommandResult {
+      stdout: """
+        Sale R2#1 at R1, 2027-01-08T09:05:00
+              4.00  A
+              4.00  total
+              4.00  paid by card
+
+        1 sale, 4.00 in all
+
+        note: R2#1: counted as a sale: a restart cut the basket off after it was paid in full
+
+        """,
+    }
+  })
+}
+
 const readme: [u8] = embed "../README.md"
 const example_r1: [u8] = embed "../example/r1.log"
 const example_r2: [u8] = embed "../example/r2.log"
