@@ -85,6 +85,17 @@ test "no scan is sold twice" (seed: u64) {
   expect Set.of(scans).size == scans.size
 }
 
+test "resuming a sale that has no END, and restarting again, loses no sale" (seed: u64) {
+  var lines = disorderly_day(seed).lines
+  before = books_of(lines.join("\n"))
+  for at, finding in before.findings.filter(each => each.issue is :recovered) {
+    lines.push("2027-01-08T10:00:00 R9 {2 * at} RESUME {finding.line}")
+    lines.push("2027-01-08T10:00:00 R9 {2 * at + 1} RESTART")
+  }
+
+  expect books_of(lines.join("\n")).sales.size == before.sales.size
+}
+
 test "training changes nothing in the report" (seed: u64) {
   expect report_of(disorderly_day(seed).lines)
     == report_of(disorderly_day(seed, has_training: false).lines)

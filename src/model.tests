@@ -21,6 +21,8 @@ type Action =
   | cancel
   | restart
   | pay_and_restart
+  | restart_and_keep
+  | recall
   | post_void
   | practice
   | drop
@@ -59,6 +61,7 @@ type Store {
   lines: List<Text> = [],
   suspended: List<(Text, Cart)> = [],
   sold: Map<Text, Sold> = Map(),
+  cut_off: List<Text> = [],  // the receipts of sales that have no END
 }
 
 fn dollars(cents: Int) -> Text { "{cents / 100}.{(cents % 100).zero_pad(2)}" }
@@ -94,10 +97,28 @@ fn Store.act(edit self, till: Int, action: Action) {
     id = @sold.keys()[@rng.below(@sold.size)]
     total = (@sold.swap_remove(id) else panic("it's a key")).total
     @log(till, "POSTVOID {id} cash {dollars(total)}", -total)
+    @cut_off.retain(each => each != id)
+  } else if action is :recall and not @cut_off.is_empty() {
+    @recall(till)
   } else if action is :scan {
     @start(till, "BEGIN")
     @tills[till].cart = Cart {}
   }
+}
+
+// A cashier brings back a basket that's been paid for, and the register restarts again.
+fn Store.recall(edit self, till: Int) {
+  id = @cut_off.remove(@rng.below(@cut_off.size))
+  @start(till, "RESUME {id}")
+  if @rng.below(2) == 0 {
+    @log(till, "SUSPEND")
+    @start(till, "RESUME {@tills[till].transaction}")
+  }
+
+  @log(till, "RESTART")
+  sold = @sold.swap_remove(id) else panic("it was sold")
+  @sold[@tills[till].transaction] = sold
+  @cut_off.push(@tills[till].transaction)
 }
 
 // Returns the cart if it's still at the till.
@@ -123,8 +144,8 @@ fn Store.serve(edit self, till: Int, take cart: Cart, action: Action) -> Cart? {
       cart.cash_paid += 100
       cart.paid_at = till
     }
-    :suspend => {
-      @log(till, "SUSPEND")
+    :suspend | :restart_and_keep => {
+      @log(till, if action is :suspend { "SUSPEND" } else { "RESTART" })
       @suspended.push((@tills[till].transaction, cart))
       return none
     }
@@ -145,7 +166,7 @@ fn Store.serve(edit self, till: Int, take cart: Cart, action: Action) -> Cart? {
 
       return none
     }
-    :resume | :post_void | :practice | :drop => {}
+    :resume | :recall | :post_void | :practice | :drop => {}
   }
 
   cart
@@ -160,7 +181,7 @@ fn Store.reprice(edit self, till: Int, cart: Cart) {
 fn Store.sell(edit self, till: Int, cart: Cart, is_cut_off: Bool) {
   due = cart.total() - cart.cash_paid
   var register = till
-  if due <= 0 and not is_cut_off {
+  if due <= 0 and (not is_cut_off or @rng.below(2) == 0) {
     register = cart.paid_at else panic("a cart with something in it isn't free")
     @log(till, "CHANGE {dollars(-due)}", due)
   } else if due > 0 and @rng.below(2) == 0 {
@@ -172,6 +193,7 @@ fn Store.sell(edit self, till: Int, cart: Cart, is_cut_off: Bool) {
   }
 
   @log(till, if is_cut_off { "RESTART" } else { "END" })
+  if is_cut_off { @cut_off.push(@tills[till].transaction) }
   products = Product.all.map(product => (cart.units(product), cart.cost(product)))
   @sold[@tills[till].transaction] = Sold { register: "R{register}", total: cart.total(), products }
 }
