@@ -3,10 +3,6 @@
 ## Open questions
 - **What do the real journals look like?** SPEC.md gives no format, so README.md defines one.
   Another vendor's journals would need converting to it.
-- **Is a basket sold if a restart cuts it off after it was paid for?** Here it is, if the money
-  matches to the cent and wasn't handed back. If the cashier then rings it up afresh and is paid
-  again, that's a second sale, and no problem is reported. If it's resumed and cut off again with no
-  new payment, it's no sale, and its money is reported.
 - **Which transaction does a RESUME name after a restart?** Here, the one that was cut off. If it
   names the earlier suspension, a part payment from before the restart isn't carried over, and the
   basket's money is reported.
@@ -39,7 +35,12 @@
 - A basket that's still open when its journal ends, or when the next basket begins, is no sale.
 - An empty basket is no sale. One with nothing to pay counts where it was finished.
 - A void that matches nothing is a problem, but the sale counts if it balances. It isn't reported in
-  a basket that was canceled or never finished.
+  a basket that was canceled, never finished, or just noted as cut off with no payment of its own.
+- A basket that a restart cuts off needs a payment to be a sale, even if it's free. Its money counts
+  as handed back if all of the basket's transactions together have kept less than its total.
+- A cut-off transaction that took no payment itself is the sale only if the basket has no other, and
+  of several, the earliest by the clocks is. Otherwise it's just noted as cut off.
+- A basket that's rung up afresh and paid for again after a restart is a second sale.
 - If a basket is resumed twice and paid for twice, a transaction with an END counts before one that a
   restart cut off, and then the earlier by the clocks. The other's money is a problem.
 - A POSTVOID also cancels any transaction that resumed the one that it names.

@@ -208,6 +208,44 @@ test "a paid basket that's cut off a second time is still a sale" {
     == ["R1#5 sold 3.00 at R1", "R1#5 recovered"]
 }
 
+const paid_and_cut_off = "BEGIN; SCAN A 3.00; PAY card 3.00; RESTART"
+
+test "earlier payments make a sale only if they settle the basket as it was cut off" {
+  expect at_r1("BEGIN; SCAN A 3.00; PAY cash 5.00; SUSPEND; RESUME R1#1; CHANGE 2.00; RESTART")
+    == ["R1#5 sold 3.00 at R1", "R1#5 recovered"]
+  expect at_r1(
+    "{paid_and_cut_off}; RESUME R1#1; {each("SCAN B 1.00", "VOID A 3.00", "COUPON C 4.00")}; RESTART"
+  ) == ["R1#1 unexplained_money(3.00)", "R1#5 cut_off"]
+  expect at_r1("{paid_and_cut_off}; RESUME R1#1; ?; RESTART")
+    == ["R1#1 unexplained_money(3.00)", "R1#5 cut_off", "R1#6 lines_missing(1)"]
+}
+
+test "a free basket that took no payment isn't sold by a restart" {
+  expect at_r1("BEGIN; SCAN A 0.00; RESTART; RESUME R1#1; RESTART") == ["R1#4 cut_off"]
+}
+
+test "earlier payments make no sale once they're handed back" {
+  again = "{paid_and_cut_off}; RESUME R1#1; RESTART"
+  expect at_r1("{again}; POSTVOID R1#{each(1, 5)} card 3.00") == ["R1#5 post_voided"]
+  expect at_r1("{again}; RESUME R1#1; CANCEL card 3.00") == ["R1#5 cut_off", "R1#7 canceled"]
+}
+
+test "earlier payments make a sale only where the basket has no other" {
+  again = "{paid_and_cut_off}; RESUME R1#1; RESTART; RESUME R1#1"
+  expect at_r1("{again}; END") == ["R1#7 sold 3.00 at R1", "R1#5 cut_off"]
+  expect at_r1("{again}; RESTART") == ["R1#5 sold 3.00 at R1", "R1#5 recovered", "R1#7 cut_off"]
+}
+
+test "a stray void in a basket that's cut off again is reported only if that's the sale" {
+  again = "{paid_and_cut_off}; RESUME R1#1; VOID B 1.00"
+  expect at_r1("{again}; RESTART")
+    == ["R1#5 sold 3.00 at R1", "R1#5 recovered", "R1#6 unmatched_void"]
+  expect at_r1("{again}; TAX 0.10; RESTART") == ["R1#1 unexplained_money(3.00)", "R1#5 cut_off"]
+  expect at_r1("{again}; RESTART; RESUME R1#1; END") == ["R1#8 sold 3.00 at R1", "R1#5 cut_off"]
+  expect at_r1("{again}; RESTART; RESUME R1#1; CANCEL card 3.00")
+    == ["R1#5 cut_off", "R1#8 canceled"]
+}
+
 test "a part payment isn't carried over by resuming the suspension from before it" {
   expect at_r1("{suspended}; RESUME R1#1; PAY card 1.00; RESTART; RESUME R1#1; PAY card 2.00; END")
     == [

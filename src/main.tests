@@ -306,6 +306,31 @@ test "a paid basket that's cut off again elsewhere counts where it was paid" wit
   })
 }
 
+test "a cut-off transaction that took a payment counts before one that took none" with scenarios {
+  with_journal(
+    "BEGIN; SCAN A 4.00; PAY card 4.00; RESTART; RESUME R1#1; RESTART;"
+      + "RESUME R1#1; SCAN B 1.00; PAY card 1.00; RESTART",
+    () => {
+      expect run_command("r1.log") == CommandResult {
+        stdout: """
+          Sale R1#7 at R1, 2027-01-08T09:00:08
+                4.00  A
+                1.00  B
+                5.00  total
+                4.00  paid by card
+                1.00  paid by card
+
+          1 sale, 5.00 in all
+
+          note: R1#5: no sale: a restart cut the basket off
+          note: R1#7: counted as a sale: a restart cut the basket off after it was paid in full
+
+          """,
+      }
+    },
+  )
+}
+
 const readme: [u8] = embed "../README.md"
 const example_r1: [u8] = embed "../example/r1.log"
 const example_r2: [u8] = embed "../example/r2.log"

@@ -3,6 +3,7 @@ import ./basket { Basket }
 import ./entry { Change, LineId }
 import ./findings { Finding, Issue, money_in, money_reported }
 import ./histories { History }
+import ./money { Usd }
 import ./sale { PaymentAt, Receipt, Sale, Tendered }
 import ./transactions { Transaction }
 
@@ -14,18 +15,31 @@ pub fn settle(history: History, edit findings: List<Finding>) -> Sale? {
 
   claim if result is some(made) { is_rung_up(made) and is_from(made, history) }
 
-  // With no END, only its money shows that a basket was sold, so the store must still have it all.
-  claim if result is some(made) and not has_end(made) { made.total <= history.kept() }
+  // With no END, only its money shows that a basket was sold, so it must have been paid for, and
+  // the store must still have it all.
+  claim if result is some(made) and not has_end(made) {
+    has_payment(made) and made.total <= history.kept()
+  }
 
   kept = history.money_kept()
   var sold: Sale? = none
   var unmatched_voids = Set<LineId>()  // A part that was resumed twice is replayed twice.
   for end in history.ends().sorted_by(at => precedence(history.transaction(at))) {
-    invariant if sold is some(made) and not has_end(made) { made.total <= kept }
+    invariant if sold is some(made) and not has_end(made) {
+      has_payment(made) and made.total <= kept
+    }
 
     last = history.transaction(end)
     line = last.id
-    candidate = replay(history, end, edit unmatched_voids) catch issue {
+    candidate = {
+      path = whole_path(history, end)
+      if is_cut_off_before_payment(last) {
+        if sold is not none { fail Issue.cut_off }
+        carry_over(history, path, kept, edit unmatched_voids) else fail Issue.cut_off
+      } else {
+        replay(history, path, edit unmatched_voids)
+      }
+    } catch issue {
       findings.push(Finding { line, issue })
       continue
     }
@@ -59,23 +73,59 @@ pub fn settle(history: History, edit findings: List<Finding>) -> Sale? {
   sold
 }
 
-// Of two transactions that could be the sale, one that was finished wins, and then the earlier.
-fn precedence(last: Transaction) -> (Bool, Receipt) {
-  (last.ending is :restarted, receipt_of(last))
+// Of two transactions that could be the sale, one that was finished wins, then one that took a
+// payment itself, and then the earlier.
+fn precedence(last: Transaction) -> (Bool, Bool, Receipt) {
+  (last.ending is :restarted, is_cut_off_before_payment(last), receipt_of(last))
 }
 
-// Rings up the basket from its first transaction to `end`. Fails with the reason if that's no sale.
-fn replay(history: History, end: Size, edit unmatched_voids: Set<LineId>) -> Sale {
-  claim if fails issue { money_in(issue) == 0 }
-  claim if succeeds { is_rung_up(result) and is_from(result, history) }
-  claim if succeeds { result.parts.last() == history.transactions()[end] }
+fn is_cut_off_before_payment(last: Transaction) -> Bool {
+  last.ending is :restarted and last.payments.is_empty()
+}
 
-  last = history.transaction(end)
+// The positions of the basket's transactions from its first to `end`. Fails with the reason if they
+// can't be a sale, whatever is in them.
+fn whole_path(history: History, end: Size) -> List<Size> {
+  claim if fails issue { money_in(issue) == 0 }
+  claim if succeeds { is_whole_path(result, history) and result.last() == end }
+
   path = history.path_to(end)
   if path.any(at => history.transaction(at).is_post_voided) { fail Issue.post_voided }
   if start_issue(history.transaction(0)) is some(issue) { fail issue }
-  if ending_issue(last) is some(issue) { fail issue }
+  if ending_issue(history.transaction(end)) is some(issue) { fail issue }
+  path
+}
 
+// Returns the sale if payments in earlier transactions settle the basket, and weren't handed back.
+// If not, it was just cut off, and nothing else that's wrong with it is reported.
+fn carry_over(
+  history: History,
+  path: [Size],
+  kept: Usd,
+  edit unmatched_voids: Set<LineId>,
+) -> Sale? {
+  proved require is_whole_path(path, history)
+  claim if result is some(made) { is_sale_of(made, path, history) and has_payment(made) }
+
+  if path.all(at => history.transaction(at).payments.is_empty()) { return none }
+  var voids = Set<LineId>()
+  made = replay(history, path, edit voids) catch _ { return none }
+  if kept < made.total { return none }
+
+  unmatched_voids.add_all(voids)
+  made
+}
+
+// Rings up the basket's transactions. Fails with the reason if that's no sale.
+fn replay(history: History, path: [Size], edit unmatched_voids: Set<LineId>) -> Sale {
+  proved require is_whole_path(path, history)
+  claim if fails issue { money_in(issue) == 0 }
+  claim if succeeds { is_sale_of(result, path, history) }
+  claim if succeeds and path.any(at => history.transactions()[at].payments.size > 0) {
+    has_payment(result)
+  }
+
+  last = history.transaction(path[path.size - 1])
   var contents = Basket(), tendered = Tendered {}
   spec parts = path.map(at => history.transactions()[at])
   for done, at in path {
@@ -126,7 +176,7 @@ fn ending_issue(last: Transaction) -> Issue? {
     :canceled => :canceled
     :suspended => :never_resumed
     // A customer who has paid in full leaves with the goods, whether or not the register says END.
-    :restarted => if last.payments.is_empty() { :cut_off } else { none }
+    :restarted => none
     :unfinished => :unfinished
   }
 }
@@ -136,10 +186,23 @@ fn receipt_of(last: Transaction) -> Receipt { Receipt { time: last.last_time, id
 // A sale is one whole basket, and nothing else.
 pub spec fn is_rung_up(sold: Sale) -> Bool {
   is_whole_basket(sold.parts)
+    and (every part in sold.parts { not part.has_lost_lines })
     and sold.receipt.id == sold.parts[sold.parts.size - 1].id
     and sold.basket.changes == changes_in(sold.parts)
     and sold.tendered.payments == payments_in(sold.parts)
     and sold.tendered.change == sold.parts.sum(part => part.change_given)
+}
+
+spec fn is_sale_of(sold: Sale, path: [Size], history: History) -> Bool {
+  is_whole_path(path, history)
+    and is_rung_up(sold)
+    and is_from(sold, history)
+    and sold.parts == path.map(at => history.transactions()[at])
+}
+
+spec fn is_whole_path(path: [Size], history: History) -> Bool {
+  (every at in path { at < history.transactions().size })
+    and is_whole_basket(path.map(at => history.transactions()[at]))
 }
 
 // The first part is a BEGIN, each other resumes the one before it, and the last ends in a sale.
@@ -148,10 +211,12 @@ spec fn is_whole_basket(parts: [Transaction]) -> Bool {
     and parts[0].start == :fresh
     and (every at in 1..parts.size { parts[at].start == :resumes(parts[at - 1].id) })
     and parts[parts.size - 1].ending is :finished | :restarted
-    and every part in parts { not part.is_post_voided and not part.has_lost_lines }
+    and every part in parts { not part.is_post_voided }
 }
 
 spec fn has_end(sold: Sale) -> Bool { sold.parts.last() is some(last) and last.ending is :finished }
+
+spec fn has_payment(sold: Sale) -> Bool { sold.tendered.payments.size > 0 }
 
 spec fn changes_in(parts: [Transaction]) -> [Change] {
   parts.flat_map(part => part.steps.map(step => step.change))
