@@ -331,6 +331,24 @@ test "a cut-off transaction that took a payment counts before one that took none
   )
 }
 
+test "a journal's lines may end in carriage returns alone" with scenarios {
+  lines = journal("R1", "BEGIN; SCAN A 4.00 Soap; PAY card 4.00; END")
+  scenarios.run(main, autostart: false, () => {
+    write_file("r1.log", "# Register 1\n{lines}".replace("\n", "\r"))
+    expect run_command("r1.log") == CommandResult {
+      stdout: """
+        Sale R1#1 at R1, 2027-01-08T09:00:03
+              4.00  A Soap
+              4.00  total
+              4.00  paid by card
+
+        1 sale, 4.00 in all
+
+        """,
+    }
+  })
+}
+
 const readme: [u8] = embed "../README.md"
 const example_r1: [u8] = embed "../example/r1.log"
 const example_r2: [u8] = embed "../example/r2.log"
