@@ -349,6 +349,43 @@ test "a journal's lines may end in carriage returns alone" with scenarios {
   })
 }
 
+type Line = comment | blank | unreadable | sale
+type Lines = List<Line> where it.size <= 8
+
+test "the report is the same however a journal's lines end" (lines: Lines) with scenarios {
+  var text = ""
+  for at, line in lines {
+    text.add(match line {
+      :comment => "# A comment\n"
+      :blank => "\n"
+      :unreadable => "2027-01-08T09:0\n"
+      :sale => journal("R{at}", discounted_sale)
+    })
+  }
+
+  scenarios.run(main, autostart: false, () => {
+    write_file("r1.log", text)
+    expected = run_command("r1.log")
+    for ending in ["\n", "\r\n", "\r"] {
+      for contents in [text, "\u{feff}{text}", text.trim_suffix("\n")] {
+        write_file("r1.log", contents.replace("\n", ending))
+        expect run_command("r1.log") == expected
+      }
+    }
+  })
+}
+
+test "a carriage return ends no line in a file that has a line feed anywhere" with scenarios {
+  sale = journal("R1", discounted_sale).replace("\n", "\r")
+  scenarios.run(main, autostart: false, () => {
+    write_file(
+      "r1.log",
+      each("# R1\r{sale}\n", "\n# R1\r{sale}", "# {"-".repeat(100_000)}\r{sale}\n"),
+    )
+    expect run_command("r1.log") == CommandResult { stdout: "0 sales, 0.00 in all\n" }
+  })
+}
+
 const readme: [u8] = embed "../README.md"
 const example_r1: [u8] = embed "../example/r1.log"
 const example_r2: [u8] = embed "../example/r2.log"
