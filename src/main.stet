@@ -22,13 +22,36 @@ fn read_journals(files: [cli.File]) -> Collector {
   var collector = Collector()
   for file in files {
     var line_number = 0
-    io.reader(file.path()).each_line(line => {
+    each_line(file.path(), line => {
       line_number += 1
       collector.add_line(file.text(), line_number, line)
     })
   }
 
   collector
+}
+
+// A line ends in LF or CR LF, or in a file that has no LF, in CR.
+fn each_line(path: Path, handle: fn([u8])) {
+  var reader = io.reader(path)
+  if has_line_feed(edit reader) {
+    reader.each_line(line => handle(line))
+  } else {
+    // To the reader, the whole file is one line.
+    reader.each_line(whole => {
+      for line in whole.split('\r') { handle(line) }
+    })
+  }
+}
+
+// Looks ahead, and consumes nothing, since a pipe can't be read twice.
+fn has_line_feed(edit reader: io.Reader) -> Bool {
+  while not reader.buffered().has('\n') {
+    seen = reader.buffered().size
+    if reader.fill(2 * seen + 1) == seen { return false }
+  }
+
+  true
 }
 
 fn main() -> u8 {

@@ -24,6 +24,9 @@ BEGIN {
 expect_line '200,000 sales, 800000.00 in all'
 test "$(grep -c '^R[0-3]#1 .* 200100.00 ' out)" = 4
 
+# The same year, with carriage returns alone.
+tr '\n' '\r' < year.log | "$PROGRAM" /dev/stdin | cmp - out
+
 # One basket with 10,000 items on one offer, which is suspended after each of them.
 awk "$put"'
 BEGIN {

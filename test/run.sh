@@ -25,6 +25,9 @@ expect_text out '1 sale, 3.00 in all'
 cat r1.log | expect_exit 0 "$PROGRAM" /dev/stdin
 expect_text out '1 sale, 3.00 in all'
 
+tr -d '\n' < r1.log | expect_exit 0 "$PROGRAM" /dev/stdin
+expect_text out '1 sale, 3.00 in all'
+
 printf '2027-01-08T09:0' >> r1.log
 expect_exit 1 "$PROGRAM" r1.log
 expect_text out '1 sale, 3.00 in all'
