@@ -1,17 +1,5 @@
 # Notes
 
-## Open questions
-- **What do the real journals look like?** SPEC.md gives no format, so README.md defines one.
-  Another vendor's journals would need converting to it.
-- **Which transaction does a RESUME name after a restart?** Here, the one that was cut off. If it
-  names the earlier suspension, a part payment from before the restart isn't carried over, and the
-  basket's money is reported.
-- **Does a finished sale stand if its basket is resumed a second time, and refunded there?** Here it
-  does, and the refund is reported as too much. Only a POSTVOID of its own transactions cancels it.
-- **Where does a basket count if two registers each took part of the payment?** Here, at the one
-  that took the last payment. Each drawer expects just the cash that went into it.
-- **Are there returns?** SPEC.md names none, so only a whole sale can be canceled.
-
 ## Rules that must always hold
 1. Each sale's items, less its overage, plus tax, equal its payments minus change, to the cent.
 2. A resumed basket counts once, at the register that took payment.
@@ -32,6 +20,7 @@
   expected in the drawer, which is marked as having lines missing.
 - Lines that are missing from the very start or end of a register's journal leave no gap, so they
   don't mark a drawer.
+- An unreadable last line is reported, and marks no drawer either.
 - A basket that's still open when its journal ends, or when the next basket begins, is no sale.
 - An empty basket is no sale. One with nothing to pay counts where it was finished.
 - A void that matches nothing is a problem, but the sale counts if it balances. It isn't reported in
@@ -41,10 +30,16 @@
 - A cut-off transaction that took no payment itself is the sale only if the basket has no other, and
   of several, the earliest by the clocks is. Otherwise it's just noted as cut off.
 - A basket that's rung up afresh and paid for again after a restart is a second sale.
+- After a restart, only a RESUME of the cut-off transaction carries its payments over. One that names
+  an earlier suspension goes on without them.
+- A basket that was paid for at several registers counts at the last that took money. Each drawer
+  expects just the cash that went into it.
 - If a basket is resumed twice and paid for twice, a transaction with an END counts before one that a
   restart cut off, and then the earlier by the clocks. The other's money is a problem.
+- A finished sale stands if its basket is resumed again and refunded, and the refund is reported as
+  too much. Only a POSTVOID of its own transactions cancels it.
 - A POSTVOID also cancels any transaction that resumed the one that it names.
-- Nothing checks that a RESUME or a POSTVOID comes after the transaction that it names.
+- A RESUME or a POSTVOID may name a later transaction.
 - A refund has to equal what the basket took, but may be in another tender.
 - Discounts are matched to the items that are in the basket at the end. One falls on those of its
   items that are left, and lapses if none is. A line can't tell which of several units with a code

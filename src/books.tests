@@ -260,6 +260,22 @@ test "a finished sale stands if its basket is resumed again and refunded" {
     == ["R1#4 sold 3.00 at R1", "R1#1 unexplained_money(-3.00)", "R1#7 canceled"]
 }
 
+test "a basket that's rung up afresh and paid for again after a restart is a second sale" {
+  expect at_r1("{paid_and_cut_off}; {card_sale}")
+    == ["R1#1 sold 3.00 at R1", "R1#5 sold 3.00 at R1", "R1#1 recovered"]
+}
+
+test "a RESUME or a POSTVOID may name a later transaction" {
+  expect at_r1("RESUME R1#4; PAY card 3.00; END; {suspended}") == ["R1#1 sold 3.00 at R1"]
+  expect at_r1("POSTVOID R1#2 card 3.00; {card_sale}") == ["R1#2 post_voided"]
+}
+
+test "an unreadable last line is reported, and marks no drawer" {
+  books = books_of(journal("R1", "OPEN 10.00; DROP 1.0"))
+  expect books.unreadable.size == 1
+  expect books.drawers.map(drawer => drawer.has_lost_lines) == [false]
+}
+
 test "a restart between baskets changes nothing" {
   expect at_r1("{card_sale}; RESTART") == ["R1#1 sold 3.00 at R1"]
 }
