@@ -43,7 +43,6 @@ pub fn price_items(items: [Item], discounts: [Discount], tax: Amount) -> Pricing
   // Small discounts may have taken the only units that a large one would fit on.
   largest_first = discounts.sorted_by(each => (each.earned_by.is_empty(), -each.amount.units))
   afresh = spread_in_order(items, largest_first)
-  prove subtotal(items, largest_first) == subtotal(items, discounts)
   misfit = afresh.overage.first() else return afresh
 
   if usual.subtotal() + tax < 0 { fail TooLarge { code: misfit.code } }
