@@ -4,14 +4,18 @@
 1. Each sale's items, less its overage, plus tax, equal its payments minus change, to the cent.
 2. A resumed basket counts once, at the register that took payment.
 3. A void cancels only one earlier matching item.
-4. Training sales count for nothing, in the sales or in a drawer.
+4. Training sales and returns count for nothing, in the sales, the returns or a drawer.
 5. Each discount that stands is in its sale once and in full, on items that earned it or as overage.
    It takes no item below zero, and a repriced offer replaces the earlier one.
 6. A drawer is expected to hold its float, plus the cash that went into it, less the cash that came
-   out, in its own shift.
+   out, in its own shift. That includes a RETURN's cash, even if the return is refused.
 7. No money goes missing silently: whatever a basket took is in a sale, was handed back, or is
    reported.
 8. A basket that balances at 0.00 or more is never refused for its discounts.
+9. No unit of a sale is returned twice, and its returns never total more than it took.
+10. Sales, less returns, plus the money reported as problems, equal all payments less all change and
+    refunds, to the cent.
+11. A RETURN never changes a sale, or whether a basket is one.
 
 ## Other rules
 - Lines are ordered by their numbers, and baskets joined by their RESUMEs, so clocks needn't agree.
@@ -56,3 +60,20 @@
 - Cash that moves with no drawer open is a problem, and starts a drawer with a float of 0.00.
 - An OPEN with no CLOSE before it starts a new drawer, and leaves the last one unclosed.
 - A drawer that's over or short is shown as such, and doesn't change the exit code.
+
+## Returns
+- A RETURN may come from any register, whatever the clocks say, and belongs to no open basket.
+- RETURN lines are taken, and listed, by time, then register, then number.
+- Of the sale's unreturned units with its code, a return takes one whose net plus TAX equals what was
+  handed back, or failing that, the highest net. Ties go to the earliest scanned.
+- Its tax is TAX, cut to what earlier returns have left of the sale's tax.
+- Its total is net plus tax, cut to what earlier returns' totals have left of the sale's total. That
+  cut is its overage.
+- If what was handed back differs from the total, the return stands, and the difference is a problem.
+- A RETURN that finds no sale or no unit is refused, and any money that it handed back is reported as
+  too much. So is one for a sale that a POSTVOID canceled, even later.
+- An unchecked return has no description. Its total is what was handed back, its tax is the lesser of
+  that and TAX, and its net is the rest.
+- In telling whether a sale is older than the journals, a missing or unreadable line is no line. A
+  number that two different lines have is one, though neither is used.
+- A return's findings are placed at its RETURN line, before one that no drawer is open.
