@@ -347,6 +347,8 @@ test "any training line, anywhere in a day, leaves it as it would be without tha
     "RESUME R1#1",
     "CANCEL cash 2.00",
     "POSTVOID R1#1 cash 1.60",
+    "RETURN R1#1 A 0.10 cash 1.60",
+    "RETURN R7#1 A 0.10 cash 1.60",
     "RESTART",
     "DROP 1.00",
     "PAY in buttons",

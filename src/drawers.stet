@@ -1,6 +1,6 @@
 // The cash to expect in each drawer. It's worked out from one register's lines alone, because cash
 // stays where it was put, whatever becomes of the basket.
-import ./entry { DrawerEvent, Entry, Event, LineId, LocalTime }
+import ./entry { DrawerEvent, Entry, Event, LineId, LocalTime, ReturnSlip }
 import ./findings { Finding, money_reported }
 import ./journals { Journal }
 import ./money { Payment, Usd }
@@ -82,7 +82,8 @@ pub fn needs_drawer(event: Event) -> Bool {
 
   match event {
     :pay(payment) => cash_part(payment) != 0
-    :cancel(refunds) | :post_void(_, refunds) => refunds.any(refund => cash_part(refund) != 0)
+    :cancel(refunds) | :post_void(_, refunds) | :take_back(ReturnSlip { refunds, .. }) =>
+      refunds.any(refund => cash_part(refund) != 0)
     :give_change(amount) | :drawer(:paid_in(amount) | :paid_out(amount) | :drop(amount)) =>
       amount != 0
     :drawer(:open(_) | :close(_)) => true
@@ -102,7 +103,7 @@ fn Drawer.record(edit self, line: Entry) {
   match line.event {
     :pay(payment) => @flow.payments += cash_part(payment)
     :give_change(amount) => @flow.change += amount
-    :cancel(refunds) | :post_void(_, refunds) =>
+    :cancel(refunds) | :post_void(_, refunds) | :take_back(ReturnSlip { refunds, .. }) =>
       @flow.refunds += refunds.sum(refund => cash_part(refund))
     :drawer(:open(amount)) => @flow.float += amount
     :drawer(:paid_in(amount)) => @flow.paid_in += amount
@@ -144,7 +145,7 @@ spec fn cash_moved(event: Event) -> Usd {
     :pay(Payment { tender: :cash, amount }) => amount
     :drawer(:open(amount) | :paid_in(amount)) => amount
     :give_change(amount) | :drawer(:paid_out(amount) | :drop(amount)) => -Usd(amount)
-    :cancel(refunds) | :post_void(_, refunds) =>
+    :cancel(refunds) | :post_void(_, refunds) | :take_back(ReturnSlip { refunds, .. }) =>
       -refunds.sum(each => if each.tender is :cash { Usd(each.amount) } else { 0 })
     else => 0
   }

@@ -22,6 +22,21 @@ test "cash stays in the drawer that took it, and a refund leaves the one that ga
   ) == ["R1#1 11.00", "R2#1 12.00", "R3#1 7.00"]
 }
 
+test "a return's cash is among its own drawer's refunds, even if it's refused" {
+  named = each("R1#2 A", "R1#2 B", "R1#9 A")
+  books = books_of(
+    journal("R1", "OPEN 10.00; BEGIN; SCAN A 3.00; PAY cash 3.00; END")
+      + journal("R2", "OPEN 10.00; RETURN {named} 0.00 cash 1.00 card 1.50 cash 0.50")
+  )
+  expect books.drawers.map(drawer => drawer.flow)
+    == [CashFlow { float: 10.00, payments: 3.00 }, CashFlow { float: 10.00, refunds: 1.50 }]
+}
+
+test "a return needs a drawer only if it hands back cash" {
+  expect expected_in(journal("R1", "RETURN R2#1 A 0.00 card 3.00 cash 0.00")) == []
+  expect expected_in(journal("R1", "RETURN R2#1 A 0.00 cash 3.00")) == ["R1#1 -3.00"]
+}
+
 test "cash that belongs to no sale is still in the drawer until it's handed back" {
   paid = "OPEN 10.00; BEGIN; SCAN A 3.00; PAY cash 1.00; PAY card 1.00"
   expect expected_in(journal("R1", "{paid}; RESTART")) == ["R1#1 11.00"]

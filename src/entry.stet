@@ -42,6 +42,10 @@ pub type DrawerEvent =
   | no_sale
   | close(counted: Amount?)
 
+// What a RETURN line says: one unit came back from this transaction's sale, and `refunds` were
+// handed back for it, with `tax` in them.
+pub data ReturnSlip { transaction: LineId, code: Text, tax: Amount, refunds: List<Payment> }
+
 pub type Event =
   | begin
   | resume(LineId)
@@ -52,6 +56,7 @@ pub type Event =
   | suspend
   | cancel(refunds: List<Payment>)
   | post_void(LineId, refunds: List<Payment>)
+  | take_back(Box<ReturnSlip>)  // It's boxed so as not to make every line larger.
   | restart
   | drawer(DrawerEvent)
   | training  // Anything done in training mode. It holds nothing, so nothing of it can be counted.
@@ -104,6 +109,12 @@ fn parse_event(words: [Str]) -> Event {
     ["SUSPEND"] => :suspend
     ["CANCEL", ..] => :cancel(parse_refunds(words[1..]))
     ["POSTVOID", id, ..] => :post_void(parse_reference(id), parse_refunds(words[2..]))
+    ["RETURN", id, code, tax, ..] => :take_back(Box.of(ReturnSlip {
+      transaction: parse_reference(id),
+      code: parse_code(code),
+      tax: parse_amount(tax),
+      refunds: parse_refunds(words[4..]),
+    }))
     ["RESTART"] => :restart
     ["OPEN", float] => :drawer(:open(parse_amount(float)))
     ["PAIDIN", amount, ..] => :drawer(:paid_in(parse_amount(amount)))

@@ -50,6 +50,22 @@ test "a cancellation lists what was handed back" {
   expect event_of("CANCEL cash 1.00 card") fails :bad_event
 }
 
+test "a return names a transaction, an item and its tax, and lists what was handed back" {
+  slip = ReturnSlip {
+    transaction: LineId { register: "R2", number: 5 },
+    code: "A",
+    tax: 0.20,
+    refunds: [Payment { tender: :cash, amount: 1.00 }, Payment { tender: :card, amount: 2.00 }],
+  }
+
+  expect event_of("RETURN R2#5 A 0.20 cash 1.00 card 2.00") == :take_back(Box.of(slip))
+  expect event_of("RETURN R2#5 A 0.20") == :take_back(Box.of(ReturnSlip { ..slip, refunds: [] }))
+  expect event_of(each("RETURN R2#5 A", "RETURN R2#5 A 0.20 cash")) fails :bad_event
+  expect event_of("RETURN R2 A 0.20") fails :bad_reference
+  expect event_of("RETURN R2#5 caf\u{e9} 0.20") fails :bad_code
+  expect event_of("RETURN R2#5 A cash 1.00") fails :bad_amount
+}
+
 test "nothing is kept of a training line" {
   expect event_of("TRAINING PAY cash 10.00") == :training
 }

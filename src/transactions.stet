@@ -84,7 +84,7 @@ pub fn cut(journal: Journal) -> List<Transaction> {
 type Cutter { open: Transaction? = none, closed: List<Transaction> = [] }
 
 fn Cutter.follow(edit self, line: Entry) {
-  claim if line.event is :training { self == old self }
+  claim if line.event is :training | :take_back(_) { self == old self }
   claim @money() == (old self).money() + money_taken(line.event)
   claim @steps() == (old self).steps() + steps_in(line)
   claim @payments() == (old self).payments() + payments_on(line)
@@ -113,7 +113,7 @@ fn Cutter.follow(edit self, line: Entry) {
     }
     :restart => @close(:restarted)
     :lost => if edit @open is some(open) { open.has_lost_lines = true }
-    :post_void(_, _) | :drawer(_) | :training => {}
+    :post_void(_, _) | :take_back(_) | :drawer(_) | :training => {}
   }
 }
 
@@ -140,8 +140,8 @@ fn Cutter.close(edit self, ending: Ending) {
   if @open.take() is some(open) { @closed.push(Transaction { ..open, ending }) }
 }
 
-// What a line takes from a customer in any tender, less what it hands back. A POSTVOID belongs to
-// no transaction.
+// What a line takes from a customer in any tender, less what it hands back. A POSTVOID or a
+// RETURN belongs to no transaction.
 pub spec fn money_taken(event: Event) -> Usd {
   match event {
     :pay(payment) => payment.amount
