@@ -6,12 +6,14 @@ import ./histories { History, transactions_in }
 import ./journals { Collector, Journal, UnreadableLine, real_lines }
 import ./money { Usd }
 import ./post_voids
+import ./returns { Return }
 import ./sale { Sale }
 import ./settle
 import ./transactions { Transaction, kept }
 
 pub data Books {
   sales: List<Sale>,        // in order of time
+  returns: List<Return>,    // in order of time
   drawers: List<Drawer>,    // in order of register and line
   findings: List<Finding>,  // in order of register and line
   unreadable: List<UnreadableLine>,
@@ -83,23 +85,24 @@ fn tally(
   claim every sold in result.sales { is_sale_in(sold, all_journals) }
   claim every id: LineId { result.sales.count(sold => has_part(sold, id)) <= 1 }
 
-  // Every cent that the registers took and didn't hand back is in a sale, or is reported.
-  claim result.sales.sum(sold => sold.total) + money_reported(result.findings)
-    == money_kept(all_journals)
+  // Every cent that the registers took and didn't hand back is in the sales, less the returns, or
+  // is reported.
+  claim net_sales(result) + money_reported(result.findings) == money_kept(all_journals)
 
-  // So the books only show no problems if the sales have all of it.
-  claim result.has_problems() or result.sales.sum(sold => sold.total) == money_kept(all_journals)
+  // So the books only show no problems if the sales and returns explain all of it.
+  claim result.has_problems() or net_sales(result) == money_kept(all_journals)
 
   // Every line that moves cash is in just one of the store's drawers.
   claim result.drawers.flat_map(drawer => drawer.lines) == drawer_lines(all_journals)
 
   baskets = histories.link(find_transactions(all_journals, edit findings))
   var sales = find_sales(baskets, edit findings)
+  sales.sort_by(sold => sold.receipt)
+  all_returns = returns.find(all_journals, sales, edit findings)
   all_drawers = find_drawers(all_journals, edit findings)
 
-  sales.sort_by(sold => sold.receipt)
   findings.sort_by(finding => finding.line)
-  Books { sales, drawers: all_drawers, findings, unreadable }
+  Books { sales, returns: all_returns, drawers: all_drawers, findings, unreadable }
 }
 
 fn find_transactions(all_journals: [Journal], edit findings: List<Finding>) -> List<Transaction> {
@@ -107,7 +110,7 @@ fn find_transactions(all_journals: [Journal], edit findings: List<Finding>) -> L
   claim every each in result { is_in(each, all_journals) }
   claim every id: LineId { result.count(each => each.id == id) <= 1 }
   claim result.sum(each => kept(each)) + money_reported(findings)
-    == money_kept(all_journals) + money_reported(old findings)
+    == basket_money(all_journals) + money_reported(old findings)
 
   var all = all_journals.flat_map(journal => transactions.cut(journal))
   prove all.sum(each => kept(each)) == all_journals.sum(
@@ -201,8 +204,18 @@ pub fn Books.remarks(self) -> List<Remark> {
   })
 }
 
+spec fn net_sales(books: Books) -> Usd {
+  books.sales.sum(sold => sold.total) - books.returns.sum(made => made.total)
+}
+
 // All that was paid, less all change and refunds, as the lines themselves give it.
 spec fn money_kept(all_journals: [Journal]) -> Usd {
+  basket_money(all_journals)
+    - all_journals.sum(journal => journal.entries.sum(line => returns.money_refunded(line.event)))
+}
+
+// The same, without the RETURN lines.
+spec fn basket_money(all_journals: [Journal]) -> Usd {
   all_journals.sum(journal => journal.entries.sum(line => transactions.money_taken(line.event)))
     - all_journals.sum(
       journal => journal.entries.sum(line => post_voids.money_refunded(line.event))

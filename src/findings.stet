@@ -25,6 +25,9 @@ pub type Issue =
   | already_sold(receipt: LineId)
   | refused(Refusal)
   | unexplained_money(Usd)  // What a basket took and didn't hand back, less what it sold.
+  | no_sale_to_return(LineId)
+  | no_unit_left(receipt: LineId, code: Text)
+  | wrong_refund(owed: Usd)  // What was due for a RETURN, less what it handed back.
 
 pub data Finding { line: LineId, issue: Issue }
 
@@ -37,6 +40,7 @@ pub fn Issue.severity(self) -> Severity {
     :nothing_to_post_void(_, _) | :drawer_not_open => :problem
     :lines_missing(_) | :copies_differ | :incomplete | :nothing_to_resume(_) => :problem
     :unmatched_void | :refused(_) | :already_sold(_) | :unexplained_money(_) => :problem
+    :no_sale_to_return(_) | :no_unit_left(_, _) | :wrong_refund(_) => :problem
   }
 }
 
@@ -61,20 +65,24 @@ pub fn Issue.message(self) -> Text {
     :refused(:no_items) => "no sale: the basket is empty"
     :refused(:discount_too_large(code)) => "no sale: discount {code} is worth more than its items"
     :refused(:unbalanced(total, paid)) => "no sale: it comes to {total}, but {paid} was paid"
-    :unexplained_money(amount) if amount < 0 => "{-amount} too much was handed back"
+    :unexplained_money(amount) | :wrong_refund(amount) if amount < 0 =>
+      "{-amount} too much was handed back"
     :unexplained_money(amount) => "{amount} was taken that belongs to no sale"
+    :wrong_refund(owed) => "{owed} too little was handed back"
+    :no_sale_to_return(id) => "no return: {id} is no sale"
+    :no_unit_left(receipt, code) => "no return: sale {receipt} has no {code} left"
   }
 }
 
 // The money that these findings say was taken, less what they say was handed back, outside any
-// sale.
+// sale or return.
 pub spec fn money_reported(findings: [Finding]) -> Usd {
   findings.sum(finding => money_in(finding.issue))
 }
 
 pub spec fn money_in(issue: Issue) -> Usd {
   match issue {
-    :unexplained_money(amount) => amount
+    :unexplained_money(amount) | :wrong_refund(amount) => amount
     :nothing_to_post_void(_, refunded) => -refunded
     else => 0
   }

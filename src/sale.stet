@@ -23,6 +23,7 @@ pub type Sale {
   pub readonly tax: Usd,
   pub readonly total: Usd,
   pub readonly tendered: Tendered,
+  pub readonly transaction_ids: List<LineId>,  // from the basket's first to the receipt's
   pub readonly basket: ProofOnly<Basket>,
   pub readonly parts: ProofOnly<List<Transaction>>,  // the transactions that it was rung up in
 }
@@ -45,6 +46,7 @@ pub fn Sale.of(
   take receipt: Receipt,
   basket: Basket,
   take tendered: Tendered,
+  take transaction_ids: List<LineId>,
   parts: ProofOnly<List<Transaction>>,
 ) -> Sale {
   claim if succeeds {
@@ -96,6 +98,7 @@ pub fn Sale.of(
     tax: basket.tax,
     total,
     tendered,
+    transaction_ids,
     basket: proof_only(basket),
     parts,
   }

@@ -16,7 +16,7 @@ fn sell(
   _ = basket.apply(:tax(tax))
   _ = basket.apply(:discount(Discount { kind: :coupon, code: "C", amount: coupon, earned_by: [] }))
   receipt = Receipt { id: LineId { register: "R9", number: 1 }, time: "2027-01-08T09:00:00" }
-  Sale.of(receipt, basket, Tendered { payments, change }, proof_only([]))
+  Sale.of(receipt, basket, Tendered { payments, change }, [receipt.id], proof_only([]))
 }
 
 fn paid(register: Str, tender: Tender, amount: Amount) -> PaymentAt {

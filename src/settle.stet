@@ -157,7 +157,8 @@ fn replay(history: History, path: [Size], edit unmatched_voids: Set<LineId>) -> 
     tendered.change += transaction.change_given
   }
 
-  Sale.of(receipt_of(last), contents, tendered, proof_only(parts)) catch refusal {
+  ids = path.map(at => history.transaction(at).id)
+  Sale.of(receipt_of(last), contents, tendered, ids, proof_only(parts)) catch refusal {
     fail Issue.refused(refusal)
   }
 }

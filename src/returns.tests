@@ -1,0 +1,114 @@
+import ./helpers { books_of, journal }
+
+// Describes each return as `net - overage + tax = total`, and then each finding.
+fn outcome(text: Str) -> List<Text> {
+  books = books_of(text)
+  expect books.unreadable == []
+  books.returns.map(each => "{each.line.id} from {each.sale} {each.description}: {sum_text(each)}")
+    + books.remarks().map(remark => "{remark.severity}: {remark.place}: {remark.message}")
+}
+
+fn sum_text(made: Return) -> Text { "{made.net} - {made.overage} + {made.tax} = {made.total}" }
+
+// R1 rings up the sales, and R2 takes the returns an hour later.
+fn after(sales: Str, returns: Str) -> List<Text> {
+  outcome(journal("R1", sales) + journal("R2", returns, hour: 10))
+}
+
+const soap_sale = "BEGIN; SCAN A 3.00 Soap; PAY card 3.00; END"
+
+test "a unit comes back at its price after discounts, and any other refund is a problem" {
+  sale = "BEGIN; SCAN A 3.00 Soap; SCAN B 1.00 Gum; OFFER X 1.00; TAX 0.20; PAY card 3.20; END"
+  expect after(sale, "RETURN R1#1 A 0.15 card 2.00 gift 0.40")
+    == ["R2#1 from R1#1 Soap: 2.25 - 0.00 + 0.15 = 2.40"]
+  expect after(sale, "RETURN R1#1 A 0.15 card 3.15; RETURN R1#1 B 0.05") == [
+    "R2#1 from R1#1 Soap: 2.25 - 0.00 + 0.15 = 2.40",
+    "R2#2 from R1#1 Gum: 0.75 - 0.00 + 0.05 = 0.80",
+    "problem: R2#1: 0.75 too much was handed back",
+    "problem: R2#2: 0.80 too little was handed back",
+  ]
+}
+
+test "the unit is one that fits the refund, or else the highest, and the earliest of a tie" {
+  sale = "BEGIN; SCAN A 1.00 a; SCAN A 2.00 b; SCAN A 1.00 c; SCAN A 2.00 d; PAY card 6.00; END"
+  expect after(sale, "RETURN R1#1 A 0.00 card 1.00; ".repeat(3) + "RETURN R1#1 A 0.00 card 2.00")
+    == [
+      "R2#1 from R1#1 a: 1.00 - 0.00 + 0.00 = 1.00",
+      "R2#2 from R1#1 c: 1.00 - 0.00 + 0.00 = 1.00",
+      "R2#3 from R1#1 b: 2.00 - 0.00 + 0.00 = 2.00",
+      "R2#4 from R1#1 d: 2.00 - 0.00 + 0.00 = 2.00",
+      "problem: R2#3: 1.00 too little was handed back",
+    ]
+}
+
+test "the unit is chosen by the line's tax, before that's cut" {
+  sale = "BEGIN; SCAN A 2.00 a; SCAN A 1.00 b; PAY card 3.00; END"
+  expect after(sale, "RETURN R1#1 A 1.00 card 2.00") == [
+    "R2#1 from R1#1 b: 1.00 - 0.00 + 0.00 = 1.00",
+    "problem: R2#1: 1.00 too much was handed back",
+  ]
+}
+
+test "tax and total are cut to what earlier returns were due, and not what they handed back" {
+  sale = "BEGIN; SCAN A 3.00 a; SCAN A 3.00 b; SCAN B 0.50; COUPON M 1.00 B; TAX 0.30; PAY card 5.80; END"
+  expect after(sale, "RETURN R1#1 A 0.20 card 9.20; RETURN R1#1 A 0.20 card 2.60") == [
+    "R2#1 from R1#1 a: 3.00 - 0.00 + 0.20 = 3.20",
+    "R2#2 from R1#1 b: 3.00 - 0.50 + 0.10 = 2.60",
+    "note: R1#1: coupon M has 0.50 of overage",
+    "problem: R2#1: 6.00 too much was handed back",
+  ]
+}
+
+test "returns are taken by time, then register, then number, even before the sale by the clocks" {
+  refund = "RETURN R1#1 A 0.00 card 1.00"
+  text = journal("R1", "BEGIN; {"SCAN A 1.00; ".repeat(4)}PAY card 4.00; END", hour: 12)
+    + "2027-01-08T10:00:00 R2 8 {refund}\n2027-01-08T09:00:00 R3 1 {refund}\n"
+    + "2027-01-08T09:00:00 R2 10 {refund}\n2027-01-08T09:00:00 R2 9 {refund}\n"
+    + "2027-01-08T08:00:00 R4 1 {refund}\n"
+  expect books_of(text).returns.map(each => "{each.line.id}") == ["R4#1", "R2#9", "R2#10", "R3#1"]
+}
+
+test "a unit comes back once, whichever of its sale's transactions is named" {
+  sale = "BEGIN; SCAN A 3.00 Soap; SUSPEND; RESUME R1#1; RESTART; RESUME R1#4; PAY card 3.00; END"
+  first = each("R1#1", "R1#4", "R1#6")
+  second = each("R1#1", "R1#4", "R1#6")
+  expect after(sale, "RETURN {first} A 0.00 card 3.00; RETURN {second} A 0.00 card 3.00") == [
+    "R2#1 from R1#6 Soap: 3.00 - 0.00 + 0.00 = 3.00",
+    "problem: R2#2: no return: sale R1#6 has no A left",
+    "problem: R2#2: 3.00 too much was handed back",
+  ]
+}
+
+test "a transaction that the receipt doesn't lead back to is no sale, even in the same basket" {
+  sale = "BEGIN; SCAN A 3.00; SUSPEND; RESUME R1#1; CANCEL; RESUME R1#1; PAY card 3.00; END"
+  expect after(sale, "RETURN R1#4 A 0.00; RETURN R1#7 A 0.00") == [
+    "note: R1#4: no sale: the basket was canceled",
+    "problem: R2#1: no return: R1#4 is no sale",
+    "problem: R2#2: no return: R1#7 is no sale",
+  ]
+}
+
+test "a return is refused if its sale is canceled, even later" {
+  expect after(soap_sale, "RETURN R1#1 A 0.00 card 3.00; POSTVOID R1#1 card 3.00") == [
+    "note: R1#1: no sale: it was canceled afterward",
+    "problem: R2#1: no return: R1#1 is no sale",
+    "problem: R2#1: 3.00 too much was handed back",
+  ]
+}
+
+test "a refused return uses up nothing of the sale" {
+  expect after(soap_sale, "RETURN R1#1 B 0.00 cash 3.00; RETURN R1#1 A 0.00 card 3.00") == [
+    "R2#2 from R1#1 Soap: 3.00 - 0.00 + 0.00 = 3.00",
+    "problem: R2#1: no return: sale R1#1 has no B left",
+    "problem: R2#1: 3.00 too much was handed back",
+    "problem: R2#1: the drawer is used with no OPEN before it, so its float is unknown",
+  ]
+}
+
+test "a return inside a cut-off basket changes neither its sale nor the receipt's time" {
+  books = books_of(
+    journal("R1", "BEGIN; SCAN A 3.00; PAY card 3.00; RETURN R1#1 A 0.00 card 3.00; RESTART")
+  )
+  expect books.sales.map(sold => (sold.receipt.time, sold.total)) == [("2027-01-08T09:00:02", 3.00)]
+  expect books.returns.size == 1 and not books.has_problems()
+}
