@@ -88,7 +88,7 @@ pub fn needs_drawer(event: Event) -> Bool {
       amount != 0
     :drawer(:open(_) | :close(_)) => true
     :drawer(:no_sale) => false
-    :begin | :resume(_) | :ring(_) | :end | :suspend | :restart | :training | :lost => false
+    :begin | :resume(_) | :ring(_) | :end | :suspend | :restart | :training | :lost(_) => false
   }
 }
 
@@ -113,7 +113,7 @@ fn Drawer.record(edit self, line: Entry) {
       @closed = line.time
       @counted = counted
     }
-    :lost => @has_lost_lines = true
+    :lost(_) => @has_lost_lines = true
     :drawer(:no_sale)
       | :begin
       | :resume(_)

@@ -60,7 +60,9 @@ pub type Event =
   | restart
   | drawer(DrawerEvent)
   | training  // Anything done in training mode. It holds nothing, so nothing of it can be counted.
-  | lost      // Stands in for one or more lines that are missing. No register writes it.
+  | lost(Loss)  // Stands in for one or more lines that can't be used. No register writes it.
+
+pub type Loss = missing | copies_differ
 
 pub table BadLine | message: Str {
   too_short       | "expected a time, a register, a line number and an event"

@@ -25,6 +25,7 @@ pub type Issue =
   | already_sold(receipt: LineId)
   | refused(Refusal)
   | unexplained_money(Usd)  // What a basket took and didn't hand back, less what it sold.
+  | return_not_checked(LineId)
   | no_sale_to_return(LineId)
   | no_unit_left(receipt: LineId, code: Text)
   | wrong_refund(owed: Usd)  // What was due for a RETURN, less what it handed back.
@@ -36,7 +37,7 @@ pub fn Issue.severity(self) -> Severity {
 
   match self {
     :unfinished | :cut_off | :recovered | :never_resumed | :refused(:no_items) => :note
-    :canceled | :post_voided | :overage(_) => :note
+    :canceled | :post_voided | :overage(_) | :return_not_checked(_) => :note
     :nothing_to_post_void(_, _) | :drawer_not_open => :problem
     :lines_missing(_) | :copies_differ | :incomplete | :nothing_to_resume(_) => :problem
     :unmatched_void | :refused(_) | :already_sold(_) | :unexplained_money(_) => :problem
@@ -69,6 +70,7 @@ pub fn Issue.message(self) -> Text {
       "{-amount} too much was handed back"
     :unexplained_money(amount) => "{amount} was taken that belongs to no sale"
     :wrong_refund(owed) => "{owed} too little was handed back"
+    :return_not_checked(id) => "return not checked: {id} is older than these journals"
     :no_sale_to_return(id) => "no return: {id} is no sale"
     :no_unit_left(receipt, code) => "no return: sale {receipt} has no {code} left"
   }

@@ -107,9 +107,9 @@ fn put_in_order(take entries: List<Entry>, edit findings: List<Finding>) -> List
     invariant has_just(ordered, sorted[..at]) and has_gaps_marked(ordered)
 
     if edit ordered.last() is some(last) and last.id == next.id {
-      if last != next and last.event is not :lost {
+      if last != next and last.event is not :lost(_) {
         findings.push(Finding { line: next.id, issue: :copies_differ })
-        last.event = :lost
+        last.event = :lost(:copies_differ)
       }
 
       continue
@@ -118,7 +118,7 @@ fn put_in_order(take entries: List<Entry>, edit findings: List<Finding>) -> List
     if ordered.last() is some(last) and next.id.number - last.id.number > 1 {
       id = LineId { ..last.id, number: last.id.number + 1 }
       findings.push(Finding { line: id, issue: :lines_missing(next.id.number - id.number) })
-      ordered.push(Entry { id, time: last.time, event: :lost })
+      ordered.push(Entry { id, time: last.time, event: :lost(:missing) })
     }
 
     ordered.push(next)
@@ -135,14 +135,14 @@ spec fn is_in_order(entries: [Entry]) -> Bool {
 
 // No line is made up, and none is left out unless a different one has its number.
 spec fn has_just(entries: [Entry], given: [Entry]) -> Bool {
-  (every line in entries { line.event is :lost or given.has(line) }) and every line in given {
+  (every line in entries { line.event is :lost(_) or given.has(line) }) and every line in given {
     entries.has(line) or any other in given { other.id == line.id and other != line }
   }
 }
 
 spec fn has_gaps_marked(entries: [Entry]) -> Bool {
   every at in 1..entries.size {
-    entries[at].id.number == entries[at - 1].id.number + 1 or entries[at - 1].event is :lost
+    entries[at].id.number == entries[at - 1].id.number + 1 or entries[at - 1].event is :lost(_)
   }
 }
 

@@ -10,7 +10,7 @@ fn outline(lines: [Str]) -> (Text, List<Text>) {
   words = collector_of(lines)
     .into_journals(edit findings)
     .flat_map(journal => journal.entries)
-    .map(each => if each.event is :lost { "({each.id})" } else { "{each.id}" })
+    .map(each => if each.event is :lost(_) { "({each.id})" } else { "{each.id}" })
   (words.join(" "), findings.map(finding => "{finding.line}: {finding.issue.message()}"))
 }
 

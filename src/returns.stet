@@ -1,6 +1,6 @@
 // Takes back single units of finished sales, at what was really paid for them. A RETURN may come
 // from any register, and is looked at only once the sales are settled, so it can't change one.
-import ./entry { Event, LineId, LocalTime, ReturnSlip }
+import ./entry { Event, LineId, LineNumber, LocalTime, ReturnSlip }
 import ./findings { Finding, Issue }
 import ./journals { Journal }
 import ./money { Usd }
@@ -11,14 +11,16 @@ pub data ReturnLine { id: LineId, time: LocalTime, slip: ReturnSlip }
 // A return that counts. Its total is what was due, whatever its line says was handed back.
 pub type Return {
   pub readonly line: ReturnLine,
-  pub readonly sale: LineId,  // the receipt
-  pub readonly unit: Size,    // its position among the sale's items
+  pub readonly sale: LineId,  // the receipt, or if it's unchecked, the transaction that was named
+  pub readonly unit: Size?,   // its position among the sale's items, or none if it's unchecked
   pub readonly description: Text,
   pub readonly net: Usd,
   pub readonly overage: Usd,
   pub readonly tax: Usd,
   pub readonly total: Usd,
 }
+
+pub fn Return.is_checked(self) -> Bool { @unit is not none }
 
 // What earlier returns have taken back of one sale.
 data Returned { units: Set<Size> = Set(), tax: Usd = 0, total: Usd = 0 }
@@ -27,12 +29,19 @@ data Returned { units: Set<Size> = Set(), tax: Usd = 0, total: Usd = 0 }
 pub fn find(all_journals: [Journal], sales: [Sale], edit findings: List<Finding>) -> List<Return> {
   lines = return_lines(all_journals)
   positions = find_named_sales(sales, Set.of(lines.map(line => line.slip.transaction)))
+  starts = first_numbers(all_journals)
   var returned = Map<LineId, Returned>(), all = List<Return>()
   for line in lines {
     made = {
       named = line.slip.transaction
-      at = positions.get(named) else fail Issue.no_sale_to_return(named)
-      take_back(sales[at], line, edit returned.get_or_insert(sales[at].receipt.id, Returned {}))
+      if positions.get(named) is some(at) {
+        take_back(sales[at], line, edit returned.get_or_insert(sales[at].receipt.id, Returned {}))
+      } else if starts.get(named.register) is some(first) and first <= named.number {
+        fail Issue.no_sale_to_return(named)
+      } else {
+        findings.push(Finding { line: line.id, issue: :return_not_checked(named) })
+        unchecked(line)
+      }
     } catch issue {
       findings.push(Finding { line: line.id, issue })
       report_difference(line, 0, edit findings)
@@ -69,6 +78,33 @@ fn find_named_sales(sales: [Sale], named: Set<LineId>) -> Map<LineId, Size> {
   }
 
   positions
+}
+
+// The number of each register's first line. A sale before that is older than the journals.
+fn first_numbers(all_journals: [Journal]) -> Map<Text, LineNumber> {
+  var numbers = Map<Text, LineNumber>()
+  for journal in all_journals {
+    // With training taken out, a journal may begin with a gap.
+    first = journal.entries.first_where(line => line.event is not :lost(:missing)) else continue
+    numbers[journal.register] = first.id.number
+  }
+
+  numbers
+}
+
+fn unchecked(line: ReturnLine) -> Return {
+  total = money.total(line.slip.refunds)
+  tax = min(Usd(line.slip.tax), total)
+  Return {
+    line,
+    sale: line.slip.transaction,
+    unit: none,
+    description: "",
+    net: total - tax,
+    overage: 0,
+    tax,
+    total,
+  }
 }
 
 // Fails with the reason if the sale has no such unit left.

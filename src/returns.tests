@@ -112,3 +112,42 @@ test "a return inside a cut-off basket changes neither its sale nor the receipt'
   expect books.sales.map(sold => (sold.receipt.time, sold.total)) == [("2027-01-08T09:00:02", 3.00)]
   expect books.returns.size == 1 and not books.has_problems()
 }
+
+const older: List<Text> = [
+  "R2#1 from R1#2 : 2.80 - 0.00 + 0.20 = 3.00",
+  "note: R2#1: return not checked: R1#2 is older than these journals",
+]
+
+const old_return = "RETURN R1#2 A 0.20 card 3.00"
+
+test "a sale is older than the journals if its register has no line as early, training aside" {
+  expect after(each("?", "?; ?; NOSALE", "TRAINING BEGIN; TRAINING BEGIN; NOSALE"), old_return)
+    == older
+  expect after(each("NOSALE", "?; NOSALE"), old_return)
+    == ["problem: R2#1: no return: R1#2 is no sale", "problem: R2#1: 3.00 too much was handed back"]
+}
+
+test "a missing line doesn't show how far back a journal goes, but lines that differ do" {
+  expect after("TRAINING BEGIN; ?; NOSALE", old_return)
+    == [older[0], "problem: R1#2: 1 line is missing or unreadable here", older[1]]
+  expect outcome(
+    journal("R1", "?; BEGIN") + journal("R1", "?; NOSALE") + journal("R2", "RETURN R1#2 A 0.00")
+  )
+    == [
+      "problem: R1#2: different lines have this number, so none of them was used",
+      "problem: R2#1: no return: R1#2 is no sale",
+    ]
+}
+
+test "an unchecked return's total is all that was handed back, however often it's repeated" {
+  most = "RETURN R1#2 A 0.50 card 9999999.99 gift 9999999.99"
+  books =
+    books_of(journal("R2", "{most}; {most}; RETURN R1#2 A 0.50 card 0.30; RETURN R1#2 A 0.50"))
+  expect books.returns.map(made => sum_text(made)) == [
+    "19999999.48 - 0.00 + 0.50 = 19999999.98",
+    "19999999.48 - 0.00 + 0.50 = 19999999.98",
+    "0.00 - 0.00 + 0.30 = 0.30",
+    "0.00 - 0.00 + 0.00 = 0.00",
+  ]
+  expect not books.returns.any(made => made.is_checked()) and not books.has_problems()
+}

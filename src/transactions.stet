@@ -112,7 +112,7 @@ fn Cutter.follow(edit self, line: Entry) {
       @close(:canceled)
     }
     :restart => @close(:restarted)
-    :lost => if edit @open is some(open) { open.has_lost_lines = true }
+    :lost(_) => if edit @open is some(open) { open.has_lost_lines = true }
     :post_void(_, _) | :take_back(_) | :drawer(_) | :training => {}
   }
 }
