@@ -182,6 +182,10 @@ pub fn Books.has_problems(self) -> Bool {
 
 pub fn Books.sales_total(self) -> Usd { @sales.sum(sold => sold.total) }
 
+pub fn Books.returns_total(self) -> Usd { @returns.sum(made => made.total) }
+
+pub fn Books.net_total(self) -> Usd { @sales_total() - @returns_total() }
+
 pub fn Books.remarks(self) -> List<Remark> {
   // No finding is left out, or made to look less serious.
   claim result.size == @unreadable.size + @findings.size

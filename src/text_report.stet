@@ -5,6 +5,7 @@ import ./books { Books }
 import ./discounts { PricedItem }
 import ./drawers { Drawer }
 import ./money { Usd }
+import ./returns { Return }
 import ./sale { Sale }
 
 pub fn write(books: Books) -> Text {
@@ -15,6 +16,7 @@ pub fn write(books: Books) -> Text {
   for sold in books.sales { out.add(sale_text(sold)) }
   out.add("{books.sales.size.with_noun("sale", "sales")}, {books.sales_total()} in all\n")
 
+  if not books.returns.is_empty() { out.add("\n{returns_text(books)}") }
   if not books.drawers.is_empty() { out.add("\n{drawers_text(books.drawers)}") }
 
   for at, remark in books.remarks() {
@@ -47,10 +49,32 @@ fn sale_text(sold: Sale) -> Text {
 
 fn item_label(priced: PricedItem) -> Text {
   item = priced.item
-  name = printf.replace_control_chars("{item.code} {item.description}".trim_end())
+  name = item_name(item.code, item.description)
   if priced.shares.is_empty() { return name }
   shares = priced.shares.map(share => " - {share.amount} {share.kind} {share.code}")
   "{name} ({item.price}{shares.join("")})"
+}
+
+fn item_name(code: Str, description: Str) -> Text {
+  printf.replace_control_chars("{code} {description}".trim_end())
+}
+
+fn returns_text(books: Books) -> Text {
+  var out = ""
+  for made in books.returns { out.add(return_text(made)) }
+  out.add("{books.returns.size.with_noun("return", "returns")}, {books.returns_total()} in all\n")
+  out + "{books.net_total()} net of returns\n"
+}
+
+fn return_text(made: Return) -> Text {
+  line = made.line
+  var out = "Return {line.id} at {line.id.register}, {line.time}, from sale {made.sale}\n"
+  out.add(row(made.net, item_name(line.slip.code, made.description)))
+  if made.overage != 0 { out.add(row(-made.overage, "overage")) }
+  if made.tax != 0 { out.add(row(made.tax, "tax")) }
+  out.add(row(made.total, "total"))
+  for refund in line.slip.refunds { out.add(row(refund.amount, "refunded by {refund.tender}")) }
+  out + "\n"
 }
 
 fn drawers_text(all: [Drawer]) -> Text {
