@@ -4,12 +4,16 @@ import ./books { Books, Remark }
 import ./discounts { PricedItem }
 import ./drawers { CashFlow, Drawer }
 import ./entry { DiscountKind }
-import ./money { Tender, Usd }
+import ./money { Payment, Tender, Usd }
+import ./returns { Return }
 import ./sale { Sale }
 
 data Report {
   sales: List<SaleRecord>,
   sales_total: Usd,
+  returns: List<ReturnRecord>,
+  returns_total: Usd,
+  net_total: Usd,
   drawers: List<DrawerRecord>,
   findings: List<Remark>,
 }
@@ -39,6 +43,21 @@ data ItemRecord {
 data ShareRecord { kind: DiscountKind, code: Text, amount: Usd }
 data PaymentRecord { register: Text, tender: Tender, amount: Usd }
 
+data ReturnRecord {
+  line: Text,
+  register: Text,
+  time: Text,
+  sale: Text,
+  is_checked: Bool,
+  code: Text,
+  description: Text,
+  net: Usd,
+  overage: Usd,
+  tax: Usd,
+  total: Usd,
+  refunds: List<Payment>,
+}
+
 data DrawerRecord {
   drawer: Text,
   register: Text,
@@ -58,6 +77,9 @@ pub fn write(books: Books) -> Text {
   json.encode(Report {
     sales: books.sales.map(sold => sale_record(sold)),
     sales_total: books.sales_total(),
+    returns: books.returns.map(made => return_record(made)),
+    returns_total: books.returns_total(),
+    net_total: books.net_total(),
     drawers: books.drawers.map(drawer => drawer_record(drawer)),
     findings: books.remarks(),
   }) + "\n"
@@ -106,6 +128,25 @@ fn item_record(priced: PricedItem) -> ItemRecord {
   }
 }
 
+fn return_record(made: Return) -> ReturnRecord {
+  claim shows_return(result, made)
+
+  ReturnRecord {
+    line: "{made.line.id}",
+    register: made.line.id.register,
+    time: made.line.time,
+    sale: "{made.sale}",
+    is_checked: made.is_checked(),
+    code: made.line.slip.code,
+    description: made.description,
+    net: made.net,
+    overage: made.overage,
+    tax: made.tax,
+    total: made.total,
+    refunds: made.line.slip.refunds,
+  }
+}
+
 fn drawer_record(drawer: Drawer) -> DrawerRecord {
   claim shows_drawer(result, drawer)
 
@@ -126,6 +167,10 @@ spec fn shows_books(report: Report, books: Books) -> Bool {
   report.sales.size == books.sales.size
     and (every at, sold in books.sales { shows_sale(report.sales[at], sold) })
     and report.sales_total == books.sales.sum(sold => sold.total)
+    and report.returns.size == books.returns.size
+    and (every at, made in books.returns { shows_return(report.returns[at], made) })
+    and report.returns_total == books.returns.sum(made => made.total)
+    and report.net_total == report.sales_total - report.returns_total
     and report.drawers.size == books.drawers.size
     and (every at, drawer in books.drawers { shows_drawer(report.drawers[at], drawer) })
     and report.findings == books.remarks()
@@ -147,6 +192,16 @@ spec fn shows_sale(record: SaleRecord, sold: Sale) -> Bool {
       == sold.tendered.payments.map(
         each => (each.register, each.payment.tender, Usd(each.payment.amount))
       )
+}
+
+spec fn shows_return(record: ReturnRecord, made: Return) -> Bool {
+  (record.line, record.sale) == ("{made.line.id}", "{made.sale}")
+    and (record.register, record.time) == (made.line.id.register, made.line.time)
+    and record.is_checked == (made.unit is not none)
+    and (record.code, record.description) == (made.line.slip.code, made.description)
+    and (record.net, record.overage) == (made.net, made.overage)
+    and (record.tax, record.total) == (made.tax, made.total)
+    and record.refunds == made.line.slip.refunds
 }
 
 spec fn shows_drawer(record: DrawerRecord, drawer: Drawer) -> Bool {

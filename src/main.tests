@@ -46,6 +46,7 @@ test "the JSON has each sale, drawer and finding" with scenarios {
         + `{"kind":"offer","code":"X","amount":0.27}],"net":0.73}],"overage":[],"tax":0.20,`
         + `"total":2.95,"payments":[{"register":"R1","tender":"gift","amount":1.00},`
         + `{"register":"R1","tender":"cash","amount":5.00}],"change":3.05}],"sales_total":2.95,`
+        + `"returns":[],"returns_total":0.00,"net_total":2.95,`
         + `"drawers":[{"drawer":"R1#1","register":"R1","opened":"2027-01-08T09:00:00",`
         + `"closed":"2027-01-08T09:00:11","cash":{"float":50.00,"payments":5.00,"paid_in":0.00,`
         + `"change":3.05,"refunds":0.00,"paid_out":0.00,"dropped":0.00},"expected":51.95,`
@@ -153,6 +154,7 @@ test "the JSON gives the sale and each payment its own register, and marks a dra
         + `{"code":"A","description":"","price":3.00,"discounts":[],"net":3.00}],"overage":[],`
         + `"tax":0.00,"total":3.00,"payments":[{"register":"R1","tender":"cash","amount":1.00},`
         + `{"register":"R2","tender":"card","amount":2.00}],"change":0.00}],"sales_total":3.00,`
+        + `"returns":[],"returns_total":0.00,"net_total":3.00,`
         + `"drawers":[{"drawer":"R1#1","register":"R1","opened":"2027-01-08T09:00:00",`
         + `"closed":"2027-01-08T09:00:06","cash":{"float":10.00,"payments":1.00,"paid_in":0.00,`
         + `"change":0.00,"refunds":0.00,"paid_out":0.00,"dropped":0.00},"expected":11.00,`
@@ -226,7 +228,8 @@ test "the JSON lists every sale's overage" with scenarios {
           + `{"code":"B","description":"Soap","price":2.00,"discounts":[],"net":2.00}],`
           + `"overage":[],"tax":0.00,"total":2.00,`
           + `"payments":[{"register":"R1","tender":"card","amount":2.00}],"change":0.00}],`
-          + `"sales_total":2.07,"drawers":[],"findings":[`
+          + `"sales_total":2.07,"returns":[],"returns_total":0.00,"net_total":2.07,`
+          + `"drawers":[],"findings":[`
           + `{"severity":"note","place":"R1#1","message":"coupon M has 0.01 of overage"}]}`
           + "\n",
       }
@@ -743,6 +746,47 @@ test "a return from an older sale counts unchecked, and the net may be negative"
         problem: R1#202: 2.00 too much was handed back
 
         """,
+    }
+  })
+}
+
+test "the JSON has each return, checked or not, and the net total" with scenarios {
+  r1 = """
+    2027-01-08T08:00:00 R1 50 OPEN 100.00
+    2027-01-08T09:00:00 R1 51 BEGIN
+    2027-01-08T09:00:01 R1 52 SCAN A 0.99 Floss
+    2027-01-08T09:00:02 R1 53 SCAN B 25.00 Razor
+    2027-01-08T09:00:03 R1 54 COUPON M 1.00 A
+    2027-01-08T09:00:04 R1 55 TAX 1.50
+    2027-01-08T09:00:05 R1 56 PAY card 26.49
+    2027-01-08T09:00:06 R1 57 END
+    2027-01-08T10:00:00 R1 58 RETURN R1#51 B 1.50 card 20.00 cash 6.49
+    2027-01-08T11:00:00 R1 59 RETURN R1#12 C 0.20 cash 3.20
+    """
+  scenarios.run(main, autostart: false, () => {
+    write_file("r1.log", r1)
+    expect run_command("--json r1.log") == CommandResult {
+      stdout: `{"sales":[{"receipt":"R1#51","register":"R1","time":"2027-01-08T09:00:06",`
+        + `"items":[{"code":"A","description":"Floss","price":0.99,`
+        + `"discounts":[{"kind":"coupon","code":"M","amount":0.99}],"net":0.00},{"code":"B",`
+        + `"description":"Razor","price":25.00,"discounts":[],"net":25.00}],`
+        + `"overage":[{"kind":"coupon","code":"M","amount":0.01}],"tax":1.50,"total":26.49,`
+        + `"payments":[{"register":"R1","tender":"card","amount":26.49}],"change":0.00}],`
+        + `"sales_total":26.49,"returns":[{"line":"R1#58","register":"R1",`
+        + `"time":"2027-01-08T10:00:00","sale":"R1#51","is_checked":true,"code":"B",`
+        + `"description":"Razor","net":25.00,"overage":0.01,"tax":1.50,"total":26.49,`
+        + `"refunds":[{"tender":"card","amount":20.00},{"tender":"cash",`
+        + `"amount":6.49}]},{"line":"R1#59","register":"R1","time":"2027-01-08T11:00:00",`
+        + `"sale":"R1#12","is_checked":false,"code":"C","description":"","net":3.00,`
+        + `"overage":0.00,"tax":0.20,"total":3.20,"refunds":[{"tender":"cash",`
+        + `"amount":3.20}]}],"returns_total":29.69,"net_total":-3.20,`
+        + `"drawers":[{"drawer":"R1#50","register":"R1","opened":"2027-01-08T08:00:00",`
+        + `"cash":{"float":100.00,"payments":0.00,"paid_in":0.00,"change":0.00,"refunds":9.69,`
+        + `"paid_out":0.00,"dropped":0.00},"expected":90.31,"has_lost_lines":false}],`
+        + `"findings":[{"severity":"note","place":"R1#51",`
+        + `"message":"coupon M has 0.01 of overage"},{"severity":"note","place":"R1#59",`
+        + `"message":"return not checked: R1#12 is older than these journals"}]}`
+        + "\n",
     }
   })
 }
