@@ -22,6 +22,10 @@ table Move  | events: Str                      | kept: Int {
   suspend   | "SUSPEND"                        | 0
   cancel    | "CANCEL card 1.00"               | -1
   post_void | "POSTVOID * cash 1.00"           | -1
+  take_back | "RETURN * A 0.00 cash 1.00"      | -1
+  overpaid  | "RETURN * A 0.50 card 2.00"      | -2
+  unpaid    | "RETURN * A 0.00"                | 0
+  too_old   | "RETURN R0#0 A 0.50 cash 1.00"   | -1
   restart   | "RESTART"                        | 0
   open      | "OPEN 5.00"                      | 0
   close     | "CLOSE"                          | 0
@@ -30,11 +34,12 @@ table Move  | events: Str                      | kept: Int {
 
 data Day { lines: List<Text>, kept: Int }
 
-// Training moves are written as NOSALE, which does nothing, unless `has_training` is set. Each
-// scan's description is its own line's id.
+// Training moves are written as NOSALE, which does nothing, unless `has_training` is set. Before a
+// register's first real line that's TRAINING NOSALE, since a real one would make its journal go
+// further back. Each scan's description is its own line's id.
 fn disorderly_day(seed: u64, has_training: Bool = true) -> Day {
   var rng = random.new(seed), day = Day { lines: [], kept: 0 }, numbers = [0, 0]
-  var starts: List<Text> = ["R0#1", "R1#4"]
+  var starts: List<Text> = ["R0#1", "R1#4"], has_begun = [false, false]
   for _ in 0..40 {
     till = rng.below(2)
     move = if rng.below(2) == 0 {
@@ -54,8 +59,12 @@ fn disorderly_day(seed: u64, has_training: Bool = true) -> Day {
 
       var event = template.replace("*", starts[rng.below(starts.size)])
       if event.starts_with("SCAN") { event += " {id}" }
-      if is_training {
-        event = if has_training { "TRAINING {event}" } else { "NOSALE" }
+      if not is_training {
+        has_begun[till] = true
+      } else if has_training {
+        event = "TRAINING {event}"
+      } else {
+        event = if has_begun[till] { "NOSALE" } else { "TRAINING NOSALE" }
       }
 
       day.lines.push("2027-01-08T09:00:0{rng.below(3)} R{till} {numbers[till]} {event}")
@@ -67,22 +76,49 @@ fn disorderly_day(seed: u64, has_training: Bool = true) -> Day {
 
 fn report_of(lines: [Text]) -> Text { json_report.write(books_of(lines.join("\n"))) }
 
-test "every cent is in a sale, or is reported" (seed: u64) {
+test "every cent is in a sale or a return, or is reported" (seed: u64) {
   day = disorderly_day(seed)
   books = books_of(day.lines.join("\n"))
   reported = books.findings.sum(finding => match finding.issue {
-    :unexplained_money(amount) => amount.units
+    :unexplained_money(amount) | :wrong_refund(amount) => amount.units
     :nothing_to_post_void(_, refunded) => -refunded.units
     else => 0
   })
 
-  expect books.sales_total().units + reported == day.kept * 100
+  expect books.net_total().units + reported == day.kept * 100
 }
 
 test "no scan is sold twice" (seed: u64) {
   sales = books_of(disorderly_day(seed).lines.join("\n")).sales
   scans = sales.flat_map(sold => sold.items.map(priced => priced.item.description))
   expect Set.of(scans).size == scans.size
+}
+
+test "no scan comes back twice, and no sale gives back more than it took" (seed: u64) {
+  var lines = disorderly_day(seed).lines
+  for at, id in books_of(lines.join("\n")).sales.flat_map(sold => sold.transaction_ids) {
+    for again in 0..3 {
+      lines.push("2027-01-08T09:00:01 R9 {3 * at + again} RETURN {id} A 0.50")
+    }
+  }
+
+  books = books_of(lines.join("\n"))
+  checked = books.returns.filter(made => made.is_checked())
+  expect Set.of(checked.map(made => made.description)).size == checked.size
+  for sold in books.sales {
+    own = checked.filter(made => made.sale == sold.receipt.id)
+    expect not own.is_empty() and own.sum(made => made.total) <= sold.total
+  }
+}
+
+test "returns change no sale" (seed: u64) {
+  lines = disorderly_day(seed).lines
+  without = lines.map(line => match line.cut_text("RETURN") {
+    (start, some(_)) => "{start}NOSALE"
+    else => copy line
+  })
+
+  expect report_of(lines).cut_text(`"returns":`).0 == report_of(without).cut_text(`"returns":`).0
 }
 
 test "resuming a sale that has no END, and restarting again, loses no sale" (seed: u64) {

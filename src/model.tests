@@ -24,6 +24,7 @@ type Action =
   | restart_and_keep
   | recall
   | post_void
+  | take_back
   | practice
   | drop
 
@@ -55,13 +56,36 @@ data Till { lines: Int = 0, cash: Int = 0, cart: Cart? = none, transaction: Text
 // For each product, how many were sold and what they cost together.
 data Sold { register: Text, total: Int, products: List<(Int, Int)> }
 
+// The first, second or later unit of a product in a sale.
+data Unit { product: Product, nth: Int }
+
+fn Sold.units(self) -> List<Unit> {
+  var units = List<Unit>()
+  for product in Product.all {
+    for nth in 0..@products[Int(product)].0 { units.push(Unit { product, nth }) }
+  }
+
+  units
+}
+
+fn Sold.paid_for(self, unit: Unit) -> Int {
+  (count, cost) = @products[Int(unit.product)]
+  unit.product.cents - match unit.product {
+    :soap if unit.nth < count / 2 * 2 => 50 + unit.nth % 2
+    :pills if unit.nth == 0 => count * unit.product.cents - cost
+    else => 0
+  }
+}
+
 type Store {
   rng: random.Rng,
   tills: List<Till> = [Till {}, Till {}, Till {}],
   lines: List<Text> = [],
   suspended: List<(Text, Cart)> = [],
   sold: Map<Text, Sold> = Map(),
-  cut_off: List<Text> = [],  // the receipts of sales that have no END
+  cut_off: List<Text> = [],                 // the receipts of sales that have no END
+  returned: Map<Text, List<Unit>> = Map(),  // by receipt
+  refunds: Map<Text, (Int, Int)> = Map(),   // each RETURN line's net and tax
 }
 
 fn dollars(cents: Int) -> Text { "{cents / 100}.{(cents % 100).zero_pad(2)}" }
@@ -86,6 +110,8 @@ fn Store.act(edit self, till: Int, action: Action) {
     }
   } else if action is :drop {
     @log(till, "DROP 2.00", -200)
+  } else if action is :take_back {
+    if not @sold.is_empty() { @take_back(till) }
   } else if @tills[till].cart.take() is some(cart) {
     next = @serve(till, cart, action)
     @tills[till].cart = next
@@ -95,6 +121,7 @@ fn Store.act(edit self, till: Int, action: Action) {
     @tills[till].cart = cart
   } else if action is :post_void and not @sold.is_empty() {
     id = @sold.keys()[@rng.below(@sold.size)]
+    if @returned.has(id) { return }
     total = (@sold.swap_remove(id) else panic("it's a key")).total
     @log(till, "POSTVOID {id} cash {dollars(total)}", -total)
     @cut_off.retain(each => each != id)
@@ -104,6 +131,20 @@ fn Store.act(edit self, till: Int, action: Action) {
     @start(till, "BEGIN")
     @tills[till].cart = Cart {}
   }
+}
+
+// A customer brings a unit back, even in the middle of another's basket.
+fn Store.take_back(edit self, till: Int) {
+  id = @sold.keys()[@rng.below(@sold.size)]
+  gone = copy @returned.get_or_insert(id, [])
+  left = @sold[id].units().filter(unit => not gone.has(unit))
+  if left.is_empty() { return }
+  unit = left[@rng.below(left.size)]
+  net = @sold[id].paid_for(unit)
+  tax = if unit.product is :soap { net * 7 / 100 } else { 0 }
+  @log(till, "RETURN {id} {unit.product} {dollars(tax)} cash {dollars(net + tax)}", -net - tax)
+  @returned[id].push(unit)
+  @refunds["R{till}#{@tills[till].lines}"] = (net, tax)
 }
 
 // A cashier brings back a basket that's been paid for, and the register restarts again.
@@ -118,6 +159,7 @@ fn Store.recall(edit self, till: Int) {
   @log(till, "RESTART")
   sold = @sold.swap_remove(id) else panic("it was sold")
   @sold[@tills[till].transaction] = sold
+  if @returned.swap_remove(id) is some(units) { @returned[@tills[till].transaction] = units }
   @cut_off.push(@tills[till].transaction)
 }
 
@@ -166,7 +208,7 @@ fn Store.serve(edit self, till: Int, take cart: Cart, action: Action) -> Cart? {
 
       return none
     }
-    :resume | :recall | :post_void | :practice | :drop => {}
+    :resume | :recall | :post_void | :take_back | :practice | :drop => {}
   }
 
   cart
@@ -229,6 +271,8 @@ test "the books say what the store really sold, and what's really in its drawers
 
   expect not books.has_problems()
   expect books.drawers.map(drawer => drawer.expected().units) == store.tills.map(till => till.cash)
+  expect Map.of(books.returns, made => ("{made.line.id}", (made.net.units, made.tax.units)))
+    == store.refunds
   expect books.sales.size == store.sold.size
   for sale in books.sales {
     products = Product.all.map(product => {

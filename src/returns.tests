@@ -1,3 +1,4 @@
+import random
 import ./helpers { books_of, journal }
 
 // Describes each return as `net - overage + tax = total`, and then each finding.
@@ -150,4 +151,75 @@ test "an unchecked return's total is all that was handed back, however often it'
     "0.00 - 0.00 + 0.00 = 0.00",
   ]
   expect not books.returns.any(made => made.is_checked()) and not books.has_problems()
+}
+
+// A plain version of what's due, from the ticket's words. It counts in cents, and looks again at
+// all the earlier returns for each line.
+data Asked { second: Int, register: Int, receipt: Text, code: Text, tax: Int, refunded: Int }
+data Due { receipt: Text, unit: Int, net: Int, overage: Int, tax: Int, total: Int }
+
+fn plain_due(sold: Sale, asked: Asked, earlier: [Due]) -> Due? {
+  own = earlier.filter(due => due.receipt == asked.receipt)
+  var left = List<(Int, Int)>()
+  for unit, priced in sold.items {
+    if priced.item.code == asked.code and own.all(due => due.unit != unit) {
+      left.push((unit, priced.net.units))
+    }
+  }
+
+  (unit, net) =
+    try left.sorted_by(((at, cents)) => (cents + asked.tax != asked.refunded, -cents, at)).first()
+  tax = min(asked.tax, sold.tax.units - own.sum(due => due.tax))
+  overage = max(0, own.sum(due => due.total) + net + tax - sold.total.units)
+  Due { receipt: asked.receipt, unit, net, overage, tax, total: net + tax - overage }
+}
+
+// Small amounts make ties and exact fits common. The coupon on C may leave overage.
+fn small_sale(edit rng: random.Rng) -> Text {
+  var events = "BEGIN; SCAN C 0.00; SCAN A 0.03", total = 3
+  for _ in 0..rng.below(6) {
+    price = rng.below(4)
+    events.add("; SCAN {["A", "B"][rng.below(2)]} 0.0{price}")
+    total += price
+  }
+
+  (offer, coupon, tax) = (rng.below(2), rng.below(3), rng.below(4))
+  paid = Usd.units(total - offer - coupon + tax)
+  "{events}; OFFER X 0.0{offer} A; COUPON M 0.0{coupon} C; TAX 0.0{tax}; PAY card {paid}; END"
+}
+
+test "what's due agrees with a plain version" (seed: u64) {
+  var rng = random.new(seed), asked = List<Asked>(), numbers = [0, 0]
+  var text = journal("S0", small_sale(edit rng)) + journal("S1", small_sale(edit rng))
+  for _ in 0..12 {
+    next = Asked {
+      second: rng.below(3),
+      register: rng.below(2),
+      receipt: "S{rng.below(2)}#1",
+      code: ["A", "B"][rng.below(2)],
+      tax: rng.below(3),
+      refunded: rng.below(5),
+    }
+
+    numbers[next.register] += 1
+    text.add("2027-01-08T09:00:0{next.second} R{next.register} {numbers[next.register]} ")
+    text.add("RETURN {next.receipt} {next.code} 0.0{next.tax} card 0.0{next.refunded}\n")
+    asked.push(next)
+  }
+
+  books = books_of(text)
+  var expected = List<Due>()
+  for next in asked.sorted_by(each => (each.second, each.register)) {
+    sold = books.sales.first_where(each => "{each.receipt.id}" == next.receipt) else panic("sold")
+    if plain_due(sold, next, expected) is some(due) { expected.push(due) }
+  }
+
+  expect expected == books.returns.map(made => Due {
+    receipt: "{made.sale}",
+    unit: made.unit else panic("it's checked"),
+    net: made.net.units,
+    overage: made.overage.units,
+    tax: made.tax.units,
+    total: made.total.units,
+  })
 }
