@@ -27,6 +27,19 @@ test "$(grep -c '^R[0-3]#1 .* 200100.00 ' out)" = 4
 # The same year, with carriage returns alone.
 tr '\n' '\r' < year.log | "$PROGRAM" /dev/stdin | cmp - out
 
+# The same year, with a return from every tenth sale, and a second try at every hundredth.
+awk "$put"'
+$4 == "RESUME" && ++sales % 10 == 0 {
+  put("R9", "RETURN " $5 " 1001 0.00 card 2.40")
+  if (sales % 100 == 0) put("R9", "RETURN " $2 "#" $3 " 1001 0.00 card 2.40")
+}' year.log > returns.log
+code=0
+"$PROGRAM" year.log returns.log > out 2> err || code=$?
+test "$code" = 1
+expect_line '20,000 returns, 48000.00 in all'
+expect_line '752000.00 net of returns'
+test "$(grep -c '^problem: .* has no 1001 left$' out)" = 2000
+
 # One basket with 10,000 items on one offer, which is suspended after each of them.
 awk "$put"'
 BEGIN {
@@ -39,6 +52,16 @@ BEGIN {
 }' > basket.log
 "$PROGRAM" basket.log > out
 expect_line '1 sale, 16666.67 in all'
+
+# All of it comes back. Its units' nets are 1.66 and 1.67.
+awk "$put"'
+BEGIN {
+  for (item = 0; item < 10000; item++) {
+    put("R2", "RETURN R1#1 1001 0.00 card " (item < 6667 ? "1.67" : "1.66"))
+  }
+}' > returns.log
+"$PROGRAM" basket.log returns.log > out
+expect_line '10,000 returns, 16666.67 in all'
 
 # Two offers on 2,000 units each, where the first has to move off every unit that they share.
 awk "$put"'
