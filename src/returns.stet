@@ -1,7 +1,7 @@
 // Takes back single units of finished sales, at what was really paid for them. A RETURN may come
 // from any register, and is looked at only once the sales are settled, so it can't change one.
 import ./entry { Event, LineId, LineNumber, LocalTime, ReturnSlip }
-import ./findings { Finding, Issue }
+import ./findings { Finding, Issue, money_in, money_reported }
 import ./journals { Journal }
 import ./money { Usd }
 import ./sale { Sale }
@@ -27,11 +27,19 @@ data Returned { units: Set<Size> = Set(), tax: Usd = 0, total: Usd = 0 }
 
 // Returns those that count, by time, then register, then number.
 pub fn find(all_journals: [Journal], sales: [Sale], edit findings: List<Finding>) -> List<Return> {
+  // Whatever the RETURN lines handed back is in a return's total, or is reported.
+  claim result.sum(made => made.total) - money_reported(findings)
+    == all_journals.sum(journal => journal.entries.sum(line => money_refunded(line.event)))
+      - money_reported(old findings)
+
   lines = return_lines(all_journals)
   positions = find_named_sales(sales, Set.of(lines.map(line => line.slip.transaction)))
   starts = first_numbers(all_journals)
   var returned = Map<LineId, Returned>(), all = List<Return>()
-  for line in lines {
+  for done, line in lines {
+    invariant all.sum(made => made.total) - money_reported(findings)
+      == lines[..done].sum(each => refunded(each.slip)) - money_reported(old findings)
+
     made = {
       named = line.slip.transaction
       if positions.get(named) is some(at) {
@@ -56,6 +64,9 @@ pub fn find(all_journals: [Journal], sales: [Sale], edit findings: List<Finding>
 }
 
 fn return_lines(all_journals: [Journal]) -> List<ReturnLine> {
+  claim result.sum(line => refunded(line.slip))
+    == all_journals.sum(journal => journal.entries.sum(line => money_refunded(line.event)))
+
   var lines = List<ReturnLine>()
   for journal in all_journals {
     for line in journal.entries {
@@ -145,6 +156,8 @@ fn choose_unit(sold: Sale, slip: ReturnSlip, gone: Set<Size>) -> Size? {
 }
 
 fn report_difference(line: ReturnLine, due: Usd, edit findings: List<Finding>) {
+  claim money_reported(findings) == money_reported(old findings) + due - refunded(line.slip)
+
   owed = due - money.total(line.slip.refunds)
   if owed != 0 {
     findings.push(Finding { line: line.id, issue: :wrong_refund(owed) })
@@ -152,5 +165,7 @@ fn report_difference(line: ReturnLine, due: Usd, edit findings: List<Finding>) {
 }
 
 pub spec fn money_refunded(event: Event) -> Usd {
-  if event is :take_back(slip) { slip.refunds.sum(refund => Usd(refund.amount)) } else { 0 }
+  if event is :take_back(slip) { refunded(slip.value) } else { 0 }
 }
+
+spec fn refunded(slip: ReturnSlip) -> Usd { slip.refunds.sum(refund => Usd(refund.amount)) }

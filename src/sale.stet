@@ -53,6 +53,7 @@ pub fn Sale.of(
     result.items.map(priced => priced.item) == basket.items and result.tendered == old tendered
   }
 
+  claim if succeeds { result.transaction_ids == old transaction_ids }
   claim if succeeds {
     result.basket == basket and result.parts == parts and result.receipt == old receipt
   }

@@ -189,6 +189,7 @@ pub spec fn is_rung_up(sold: Sale) -> Bool {
   is_whole_basket(sold.parts)
     and (every part in sold.parts { not part.has_lost_lines })
     and sold.receipt.id == sold.parts[sold.parts.size - 1].id
+    and sold.transaction_ids == sold.parts.map(part => part.id)
     and sold.basket.changes == changes_in(sold.parts)
     and sold.tendered.payments == payments_in(sold.parts)
     and sold.tendered.change == sold.parts.sum(part => part.change_given)
