@@ -85,6 +85,13 @@ fn tally(
   claim every sold in result.sales { is_sale_in(sold, all_journals) }
   claim every id: LineId { result.sales.count(sold => has_part(sold, id)) <= 1 }
 
+  // No unit is returned twice, and a sale's returns never total more than it took. One goes
+  // unchecked only if its sale is older than the journals.
+  claim returns.are_within_sales(result.returns, result.sales)
+  claim every made in result.returns {
+    made.is_checked() or returns.is_older(made.sale, all_journals)
+  }
+
   // Every cent that the registers took and didn't hand back is in the sales, less the returns, or
   // is reported.
   claim net_sales(result) + money_reported(result.findings) == money_kept(all_journals)
@@ -98,6 +105,7 @@ fn tally(
   baskets = histories.link(find_transactions(all_journals, edit findings))
   var sales = find_sales(baskets, edit findings)
   sales.sort_by(sold => sold.receipt)
+  proof receipts_differ(sales)
   all_returns = returns.find(all_journals, sales, edit findings)
   all_drawers = find_drawers(all_journals, edit findings)
 
@@ -238,4 +246,18 @@ spec fn has_part(sold: Sale, id: LineId) -> Bool { sold.parts.any(part => part.i
 
 spec fn is_in(part: Transaction, all_journals: [Journal]) -> Bool {
   any journal in all_journals { transactions.starts_in(part.id, part.start, journal.entries) }
+}
+
+// Two sales with one receipt would share its transaction.
+proof fn receipts_differ(sales: [Sale]) {
+  require every sold in sales { settle.is_rung_up(sold) }
+  require every id: LineId { sales.count(sold => has_part(sold, id)) <= 1 }
+  claim sales.all_distinct(sold => sold.receipt.id)
+
+  if sales.last() is some(last) {
+    earlier = sales[..sales.size - 1]
+    receipts_differ(earlier)
+    prove every sold in sales { has_part(sold, sold.receipt.id) }
+    prove earlier.count(sold => has_part(sold, last.receipt.id)) == 0
+  }
 }

@@ -19,6 +19,10 @@ pub type Return {
   pub readonly tax: Usd,
   pub readonly total: Usd,
 }
+  // It balances, and never costs the customer anything.
+  claim @total == @net - @overage + @tax
+  claim @net >= 0 and @overage >= 0 and @tax >= 0 and @total >= 0
+  claim if @unit is none { @sale == @line.slip.transaction }
 
 pub fn Return.is_checked(self) -> Bool { @unit is not none }
 
@@ -27,6 +31,11 @@ data Returned { units: Set<Size> = Set(), tax: Usd = 0, total: Usd = 0 }
 
 // Returns those that count, by time, then register, then number.
 pub fn find(all_journals: [Journal], sales: [Sale], edit findings: List<Finding>) -> List<Return> {
+  proved require all_journals.all_distinct(journal => journal.register)
+  proved require sales.all_distinct(sold => sold.receipt.id)
+  claim are_within_sales(result, sales)
+  claim every made in result { made.is_checked() or is_older(made.sale, all_journals) }
+
   // Whatever the RETURN lines handed back is in a return's total, or is reported.
   claim result.sum(made => made.total) - money_reported(findings)
     == all_journals.sum(journal => journal.entries.sum(line => money_refunded(line.event)))
@@ -37,6 +46,9 @@ pub fn find(all_journals: [Journal], sales: [Sale], edit findings: List<Finding>
   starts = first_numbers(all_journals)
   var returned = Map<LineId, Returned>(), all = List<Return>()
   for done, line in lines {
+    invariant are_within_sales(all, sales)
+    invariant every made in all { made.is_checked() or is_older(made.sale, all_journals) }
+    invariant every id: LineId { records(returned.get(id), all, id) }
     invariant all.sum(made => made.total) - money_reported(findings)
       == lines[..done].sum(each => refunded(each.slip)) - money_reported(old findings)
 
@@ -81,6 +93,8 @@ fn return_lines(all_journals: [Journal]) -> List<ReturnLine> {
 
 // For each of the named transactions that's part of a sale, that sale's position.
 fn find_named_sales(sales: [Sale], named: Set<LineId>) -> Map<LineId, Size> {
+  claim every id, at in result { at < sales.size and sales[at].transaction_ids.has(id) }
+
   var positions = Map<LineId, Size>()
   for at, sold in sales {
     for id in sold.transaction_ids {
@@ -93,6 +107,14 @@ fn find_named_sales(sales: [Sale], named: Set<LineId>) -> Map<LineId, Size> {
 
 // The number of each register's first line. A sale before that is older than the journals.
 fn first_numbers(all_journals: [Journal]) -> Map<Text, LineNumber> {
+  proved require all_journals.all_distinct(journal => journal.register)
+  claim every journal in all_journals {
+    every line in journal.entries {
+      line.event is :lost(:missing)
+        or (result.get(journal.register) is some(first) and first <= line.id.number)
+    }
+  }
+
   var numbers = Map<Text, LineNumber>()
   for journal in all_journals {
     // With training taken out, a journal may begin with a gap.
@@ -120,6 +142,8 @@ fn unchecked(line: ReturnLine) -> Return {
 
 // Fails with the reason if the sale has no such unit left.
 fn take_back(sold: Sale, line: ReturnLine, edit returned: Returned) -> Return {
+  proved require returned.tax <= sold.tax and returned.total <= sold.total
+
   unit = choose_unit(sold, line.slip, returned.units)
     else fail Issue.no_unit_left(sold.receipt.id, line.slip.code)
   net = sold.items[unit].net
@@ -143,6 +167,11 @@ fn take_back(sold: Sale, line: ReturnLine, edit returned: Returned) -> Return {
 
 // A line can't tell which of several units with a code came back, so the refund decides.
 fn choose_unit(sold: Sale, slip: ReturnSlip, gone: Set<Size>) -> Size? {
+  claim if result is some(at) { is_left(at, sold, slip.code, gone) }
+  claim if result is none {
+    every at in 0..sold.items.size { not is_left(at, sold, slip.code, gone) }
+  }
+
   refunded_net = money.total(slip.refunds) - slip.tax
   var highest: Size? = none
   for at, priced in sold.items {
@@ -169,3 +198,57 @@ pub spec fn money_refunded(event: Event) -> Usd {
 }
 
 spec fn refunded(slip: ReturnSlip) -> Usd { slip.refunds.sum(refund => Usd(refund.amount)) }
+
+// Each checked return is of a real unit, no unit comes back twice, and no sale gives back more than
+// it took, in all or in tax.
+pub spec fn are_within_sales(all: [Return], sales: [Sale]) -> Bool {
+  (every made in all {
+    made.unit is none or any sold in sales { is_unit_of(made, sold) }
+  })
+    and (every receipt: LineId, unit: Size { times_returned(all, receipt, unit) <= 1 })
+    and every sold in sales {
+      total_returned(all, sold.receipt.id) <= sold.total
+        and tax_returned(all, sold.receipt.id) <= sold.tax
+    }
+}
+
+spec fn is_unit_of(made: Return, sold: Sale) -> Bool {
+  made.sale == sold.receipt.id
+    and sold.transaction_ids.has(made.line.slip.transaction)
+    and made.unit is some(at)
+    and at < sold.items.size
+    and sold.items[at].item.code == made.line.slip.code
+    and sold.items[at].net == made.net
+}
+
+spec fn times_returned(all: [Return], receipt: LineId, unit: Size) -> Int {
+  all.count(made => made.sale == receipt and made.unit == unit)
+}
+
+spec fn total_returned(all: [Return], receipt: LineId) -> Usd {
+  all.sum(made => if made.sale == receipt and made.unit is not none { made.total } else { 0 })
+}
+
+spec fn tax_returned(all: [Return], receipt: LineId) -> Usd {
+  all.sum(made => if made.sale == receipt and made.unit is not none { made.tax } else { 0 })
+}
+
+spec fn records(returned: Returned?, all: [Return], receipt: LineId) -> Bool {
+  total_returned(all, receipt) == (returned?.total else 0)
+    and tax_returned(all, receipt) == (returned?.tax else 0)
+    and every unit: Size {
+      times_returned(all, receipt, unit) == 0 or (returned is some(each) and each.units.has(unit))
+    }
+}
+
+spec fn is_left(at: Size, sold: Sale, code: Text, gone: Set<Size>) -> Bool {
+  at < sold.items.size and sold.items[at].item.code == code and not gone.has(at)
+}
+
+pub spec fn is_older(id: LineId, all_journals: [Journal]) -> Bool {
+  every journal in all_journals {
+    every line in journal.entries {
+      line.event is :lost(:missing) or line.id.register != id.register or line.id.number > id.number
+    }
+  }
+}
