@@ -254,10 +254,5 @@ proof fn receipts_differ(sales: [Sale]) {
   require every id: LineId { sales.count(sold => has_part(sold, id)) <= 1 }
   claim sales.all_distinct(sold => sold.receipt.id)
 
-  if sales.last() is some(last) {
-    earlier = sales[..sales.size - 1]
-    receipts_differ(earlier)
-    prove every sold in sales { has_part(sold, sold.receipt.id) }
-    prove earlier.count(sold => has_part(sold, last.receipt.id)) == 0
-  }
+  if sales.size > 0 { receipts_differ(sales[..sales.size - 1]) }
 }
