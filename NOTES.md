@@ -75,5 +75,5 @@
 - An unchecked return has no description. Its total is what was handed back, its tax is the lesser of
   that and TAX, and its net is the rest.
 - In telling whether a sale is older than the journals, a missing or unreadable line is no line. A
-  number that two different lines have is one, though neither is used.
+  number that two different lines have is one, even if both are training, though neither is used.
 - A return's findings are placed at its RETURN line, before one that no drawer is open.
