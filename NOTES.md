@@ -1,5 +1,10 @@
 # Notes
 
+## Open question
+May rounding take a sale's returns past what the sale took? The ticket on rounding allows any refund
+within 0.02, but doesn't name rule 9, which forbids that. Rule 9 is kept. So 5.01 handed back for a
+sale of 5.00 has no rounding, and is still a problem of 0.01.
+
 ## Rules that must always hold
 1. Each sale's items, less its overage, plus tax, equal its payments minus change, to the cent.
 2. A resumed basket counts once, at the register that took payment.
@@ -16,6 +21,8 @@
 10. Sales, less returns, plus the money reported as problems, equal all payments less all change and
     refunds, to the cent.
 11. A RETURN never changes a sale, or whether a basket is one.
+12. Each return's total is its net, less its overage, plus its tax and rounding, and its rounding is
+    never more than 0.02 either way.
 
 ## Other rules
 - Lines are ordered by their numbers, and baskets joined by their RESUMEs, so clocks needn't agree.
@@ -64,16 +71,19 @@
 ## Returns
 - A RETURN may come from any register, whatever the clocks say, and belongs to no open basket.
 - RETURN lines are taken, and listed, by time, then register, then number.
-- Of the sale's unreturned units with its code, a return takes one whose net plus TAX equals what was
-  handed back, or failing that, the highest net. Ties go to the earliest scanned.
+- Of the sale's unreturned units with its code, a return takes the one whose net plus TAX is nearest
+  to what was handed back, if that's within 0.02, or failing that, the highest net. Ties go to the
+  earliest scanned.
 - Its tax is TAX, cut to what earlier returns have left of the sale's tax.
-- Its total is net plus tax, cut to what earlier returns' totals have left of the sale's total. That
-  cut is its overage.
-- If what was handed back differs from the total, the return stands, and the difference is a problem.
+- It's due net plus tax, cut to what earlier returns' totals, with their rounding, have left of the
+  sale's total. That cut is its overage, so a cent of earlier rounding may show as overage later.
+- If what was handed back is within 0.02 of what's due, and no more than is left of the sale, that's
+  its total, and the difference is its rounding. That holds even if nothing was handed back.
+- Otherwise it has no rounding, its total is what's due, and the whole difference is a problem.
 - A RETURN that finds no sale or no unit is refused, and any money that it handed back is reported as
   too much. So is one for a sale that a POSTVOID canceled, even later.
-- An unchecked return has no description. Its total is what was handed back, its tax is the lesser of
-  that and TAX, and its net is the rest.
+- An unchecked return has no description or rounding. Its total is what was handed back, its tax is
+  the lesser of that and TAX, and its net is the rest.
 - In telling whether a sale is older than the journals, a missing or unreadable line is no line. A
   number that two different lines have is one, even if both are training, though neither is used.
 - A return's findings are placed at its RETURN line, before one that no drawer is open.
