@@ -6,9 +6,13 @@ import ./journals { Journal }
 import ./money { Usd }
 import ./sale { Sale }
 
+// A register splits a discount's odd cents in its own way, so an honest refund may be this far off.
+const max_rounding: Usd = 0.02
+
 pub data ReturnLine { id: LineId, time: LocalTime, slip: ReturnSlip }
 
-// A return that counts. Its total is what was due, whatever its line says was handed back.
+// A return that counts. Its total is what was due plus any rounding, which may not be what its line
+// says was handed back.
 pub type Return {
   pub readonly line: ReturnLine,
   pub readonly sale: LineId,  // the receipt, or if it's unchecked, the transaction that was named
@@ -17,10 +21,11 @@ pub type Return {
   pub readonly net: Usd,
   pub readonly overage: Usd,
   pub readonly tax: Usd,
+  pub readonly rounding: Usd,
   pub readonly total: Usd,
 }
   // It balances, and never costs the customer anything.
-  claim @total == @net - @overage + @tax
+  claim @total == @net - @overage + @tax + @rounding
   claim @net >= 0 and @overage >= 0 and @tax >= 0 and @total >= 0
   claim if @unit is none { @sale == @line.slip.transaction }
 
@@ -136,6 +141,7 @@ fn unchecked(line: ReturnLine) -> Return {
     net: total - tax,
     overage: 0,
     tax,
+    rounding: 0,
     total,
   }
 }
@@ -148,7 +154,13 @@ fn take_back(sold: Sale, line: ReturnLine, edit returned: Returned) -> Return {
     else fail Issue.no_unit_left(sold.receipt.id, line.slip.code)
   net = sold.items[unit].net
   tax = min(Usd(line.slip.tax), sold.tax - returned.tax)
-  total = min(net + tax, sold.total - returned.total)
+  left = sold.total - returned.total
+  due = min(net + tax, left)
+
+  // Not even rounding may make a sale give back more than it took.
+  handed_back = money.total(line.slip.refunds)
+  is_allowed = (handed_back - due).abs() <= max_rounding and handed_back <= left
+  total = if is_allowed { handed_back } else { due }
 
   _ = returned.units.add(unit)
   returned.tax += tax
@@ -159,8 +171,9 @@ fn take_back(sold: Sale, line: ReturnLine, edit returned: Returned) -> Return {
     unit,
     description: sold.items[unit].item.description,
     net,
-    overage: net + tax - total,
+    overage: net + tax - due,
     tax,
+    rounding: total - due,
     total,
   }
 }

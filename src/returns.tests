@@ -1,7 +1,7 @@
 import random
 import ./helpers { books_of, journal }
 
-// Describes each return as `net - overage + tax = total`, and then each finding.
+// Describes each return as `net - overage + tax = total`, with any rounding, and then each finding.
 fn outcome(text: Str) -> List<Text> {
   books = books_of(text)
   expect books.unreadable == []
@@ -9,7 +9,10 @@ fn outcome(text: Str) -> List<Text> {
     + books.remarks().map(remark => "{remark.severity}: {remark.place}: {remark.message}")
 }
 
-fn sum_text(made: Return) -> Text { "{made.net} - {made.overage} + {made.tax} = {made.total}" }
+fn sum_text(made: Return) -> Text {
+  rounding = if made.rounding == 0 { "" } else { " + {made.rounding} rounding" }
+  "{made.net} - {made.overage} + {made.tax}{rounding} = {made.total}"
+}
 
 // R1 rings up the sales, and R2 takes the returns an hour later.
 fn after(sales: Str, returns: Str) -> List<Text> {
@@ -18,7 +21,7 @@ fn after(sales: Str, returns: Str) -> List<Text> {
 
 const soap_sale = "BEGIN; SCAN A 3.00 Soap; PAY card 3.00; END"
 
-test "a unit comes back at its price after discounts, and any other refund is a problem" {
+test "a unit comes back at its price after discounts, and a wrong refund is a problem" {
   sale = "BEGIN; SCAN A 3.00 Soap; SCAN B 1.00 Gum; OFFER X 1.00; TAX 0.20; PAY card 3.20; END"
   expect after(sale, "RETURN R1#1 A 0.15 card 2.00 gift 0.40")
     == ["R2#1 from R1#1 Soap: 2.25 - 0.00 + 0.15 = 2.40"]
@@ -57,6 +60,44 @@ test "tax and total are cut to what earlier returns were due, and not what they 
     "R2#2 from R1#1 b: 3.00 - 0.50 + 0.10 = 2.60",
     "note: R1#1: coupon M has 0.50 of overage",
     "problem: R2#1: 6.00 too much was handed back",
+  ]
+}
+
+test "rounding never makes a sale give back more than it took" {
+  expect after(soap_sale, "RETURN R1#1 A 0.00 card 3.01") == [
+    "R2#1 from R1#1 Soap: 3.00 - 0.00 + 0.00 = 3.00",
+    "problem: R2#1: 0.01 too much was handed back",
+  ]
+  expect after(soap_sale, "RETURN R1#1 A 0.00 card 2.99")
+    == ["R2#1 from R1#1 Soap: 3.00 - 0.00 + 0.00 + -0.01 rounding = 2.99"]
+}
+
+test "a refund has no rounding if only a part of it would fit in the sale" {
+  sale = "BEGIN; SCAN A 3.00 Soap; SCAN B 0.01; PAY card 3.01; END"
+  expect after(sale, "RETURN R1#1 A 0.00 card 3.01")
+    == ["R2#1 from R1#1 Soap: 3.00 - 0.00 + 0.00 + 0.01 rounding = 3.01"]
+  expect after(sale, "RETURN R1#1 A 0.00 card 3.02") == [
+    "R2#1 from R1#1 Soap: 3.00 - 0.00 + 0.00 = 3.00",
+    "problem: R2#1: 0.02 too much was handed back",
+  ]
+}
+
+test "an earlier return's rounding counts toward what's left of the sale" {
+  sale = "BEGIN; SCAN A 1.00 a; SCAN B 1.00 b; PAY card 2.00; END"
+  first = "R2#1 from R1#1 a: 1.00 - 0.00 + 0.00 + 0.02 rounding = 1.02"
+  second = "R2#2 from R1#1 b: 1.00 - 0.02 + 0.00 = 0.98"
+  expect after(sale, "RETURN R1#1 A 0.00 card 1.02; RETURN R1#1 B 0.00 card 0.98")
+    == [first, second]
+  expect after(sale, "RETURN R1#1 A 0.00 card 1.02; RETURN R1#1 B 0.00 card 1.00")
+    == [first, second, "problem: R2#2: 0.02 too much was handed back"]
+}
+
+test "rounding is measured from what's due after overage, even if nothing was handed back" {
+  sale = "BEGIN; SCAN A 3.00 a; SCAN B 0.50; SCAN C 0.02 c; COUPON M 1.00 B; PAY card 2.52; END"
+  expect after(sale, "RETURN R1#1 A 0.00 card 2.50; RETURN R1#1 C 0.00") == [
+    "R2#1 from R1#1 a: 3.00 - 0.48 + 0.00 + -0.02 rounding = 2.50",
+    "R2#2 from R1#1 c: 0.02 - 0.00 + 0.00 + -0.02 rounding = 0.00",
+    "note: R1#1: coupon M has 0.50 of overage",
   ]
 }
 
@@ -156,7 +197,7 @@ test "an unchecked return's total is all that was handed back, however often it'
 // A plain version of what's due, from the ticket's words. It counts in cents, and looks again at
 // all the earlier returns for each line.
 data Asked { second: Int, register: Int, receipt: Text, code: Text, tax: Int, refunded: Int }
-data Due { receipt: Text, unit: Int, net: Int, overage: Int, tax: Int, total: Int }
+data Due { receipt: Text, unit: Int, net: Int, overage: Int, tax: Int, rounding: Int, total: Int }
 
 fn plain_due(sold: Sale, asked: Asked, earlier: [Due]) -> Due? {
   own = earlier.filter(due => due.receipt == asked.receipt)
@@ -171,7 +212,11 @@ fn plain_due(sold: Sale, asked: Asked, earlier: [Due]) -> Due? {
     try left.sorted_by(((at, cents)) => (cents + asked.tax != asked.refunded, -cents, at)).first()
   tax = min(asked.tax, sold.tax.units - own.sum(due => due.tax))
   overage = max(0, own.sum(due => due.total) + net + tax - sold.total.units)
-  Due { receipt: asked.receipt, unit, net, overage, tax, total: net + tax - overage }
+  off = asked.refunded - (net - overage + tax)
+  is_past_sale = own.sum(due => due.total) + asked.refunded > sold.total.units
+  rounding = if -2 <= off <= 2 and not is_past_sale { off } else { 0 }
+  total = net - overage + tax + rounding
+  Due { receipt: asked.receipt, unit, net, overage, tax, rounding, total }
 }
 
 // Small amounts make ties and exact fits common. The coupon on C may leave overage.
@@ -220,6 +265,7 @@ test "what's due agrees with a plain version" (seed: u64) {
     net: made.net.units,
     overage: made.overage.units,
     tax: made.tax.units,
+    rounding: made.rounding.units,
     total: made.total.units,
   })
 }

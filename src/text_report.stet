@@ -72,6 +72,7 @@ fn return_text(made: Return) -> Text {
   out.add(row(made.net, item_name(line.slip.code, made.description)))
   if made.overage != 0 { out.add(row(-made.overage, "overage")) }
   if made.tax != 0 { out.add(row(made.tax, "tax")) }
+  if made.rounding != 0 { out.add(row(made.rounding, "rounding")) }
   out.add(row(made.total, "total"))
   for refund in line.slip.refunds { out.add(row(refund.amount, "refunded by {refund.tender}")) }
   out + "\n"
