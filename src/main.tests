@@ -901,6 +901,66 @@ test "a refund may be 0.02 off either way, but not 0.03" with scenarios {
   })
 }
 
+test "the unit is the nearest within 0.02, or else the highest" with scenarios {
+  r1 = """
+    2027-01-08T09:00:00 R1 1 BEGIN
+    2027-01-08T09:00:00 R1 2 SCAN A 5.99 Red
+    2027-01-08T09:00:00 R1 3 SCAN A 4.97 Green
+    2027-01-08T09:00:00 R1 4 SCAN A 5.00 Blue
+    2027-01-08T09:00:00 R1 5 SCAN B 2.00 Small
+    2027-01-08T09:00:00 R1 6 SCAN B 2.02 Large
+    2027-01-08T09:00:00 R1 7 SCAN B 3.00 Giant
+    2027-01-08T09:00:00 R1 8 PAY card 22.98
+    2027-01-08T09:00:00 R1 9 END
+    2027-01-08T10:00:00 R1 10 RETURN R1#1 A 0.00 card 4.99
+    2027-01-08T10:00:00 R1 11 RETURN R1#1 B 0.00 card 2.01
+    2027-01-08T10:00:00 R1 12 RETURN R1#1 A 0.00 card 4.94
+    """
+  scenarios.run(main, autostart: false, () => {
+    write_file("r1.log", r1)
+    expect run_command("r1.log") == CommandResult {
+      exit_code: 1,
+      stderr: "rebuild-sales: the report lists problems\n",
+      stdout: """
+        Sale R1#1 at R1, 2027-01-08T09:00:00
+              5.99  A Red
+              4.97  A Green
+              5.00  A Blue
+              2.00  B Small
+              2.02  B Large
+              3.00  B Giant
+             22.98  total
+             22.98  paid by card
+
+        1 sale, 22.98 in all
+
+        Return R1#10 at R1, 2027-01-08T10:00:00, from sale R1#1
+              5.00  A Blue
+             -0.01  rounding
+              4.99  total
+              4.99  refunded by card
+
+        Return R1#11 at R1, 2027-01-08T10:00:00, from sale R1#1
+              2.00  B Small
+              0.01  rounding
+              2.01  total
+              2.01  refunded by card
+
+        Return R1#12 at R1, 2027-01-08T10:00:00, from sale R1#1
+              5.99  A Red
+              5.99  total
+              4.94  refunded by card
+
+        3 returns, 12.99 in all
+        9.99 net of returns
+
+        problem: R1#12: 1.05 too little was handed back
+
+        """,
+    }
+  })
+}
+
 test "a whole sale comes back with its odd cent on another item" with scenarios {
   r1 = """
     2027-01-08T09:00:00 R1 1 BEGIN

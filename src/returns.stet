@@ -186,15 +186,23 @@ fn choose_unit(sold: Sale, slip: ReturnSlip, gone: Set<Size>) -> Size? {
   }
 
   refunded_net = money.total(slip.refunds) - slip.tax
-  var highest: Size? = none
+  var nearest: Size? = none, highest: Size? = none
   for at, priced in sold.items {
     if priced.item.code != slip.code or gone.has(at) { continue }
-    if priced.net == refunded_net { return at }
+    gap = (priced.net - refunded_net).abs()
+    if gap == 0 { return at }
+    is_nearer = if nearest is some(best) {
+      gap < (sold.items[best].net - refunded_net).abs()
+    } else {
+      gap <= max_rounding
+    }
+
+    if is_nearer { nearest = at }
     if highest is some(best) and sold.items[best].net >= priced.net { continue }
     highest = at
   }
 
-  highest
+  nearest else highest
 }
 
 fn report_difference(line: ReturnLine, due: Usd, edit findings: List<Finding>) {

@@ -45,6 +45,16 @@ test "the unit is one that fits the refund, or else the highest, and the earlies
     ]
 }
 
+test "of two units that are as near, the earlier is taken, but an exact one comes first" {
+  sale = "BEGIN; SCAN A 1.04 a; SCAN A 1.00 b; SCAN A 5.00 c; TAX 0.50; PAY card 7.54; END"
+  expect after(sale, "RETURN R1#1 A 0.10 card 1.12")
+    == ["R2#1 from R1#1 a: 1.04 - 0.00 + 0.10 + -0.02 rounding = 1.12"]
+  expect after(
+    "BEGIN; SCAN A 1.01 a; SCAN A 1.00 b; PAY card 2.01; END",
+    "RETURN R1#1 A 0.00 card 1.00",
+  ) == ["R2#1 from R1#1 b: 1.00 - 0.00 + 0.00 = 1.00"]
+}
+
 test "the unit is chosen by the line's tax, before that's cut" {
   sale = "BEGIN; SCAN A 2.00 a; SCAN A 1.00 b; PAY card 3.00; END"
   expect after(sale, "RETURN R1#1 A 1.00 card 2.00") == [
@@ -208,8 +218,13 @@ fn plain_due(sold: Sale, asked: Asked, earlier: [Due]) -> Due? {
     }
   }
 
-  (unit, net) =
-    try left.sorted_by(((at, cents)) => (cents + asked.tax != asked.refunded, -cents, at)).first()
+  near = left.filter(((_, cents)) => (cents + asked.tax - asked.refunded).abs() <= 2)
+  (unit, net) = if near.is_empty() {
+    try left.sorted_by(((at, cents)) => (-cents, at)).first()
+  } else {
+    near.sorted_by(((at, cents)) => ((cents + asked.tax - asked.refunded).abs(), at))[0]
+  }
+
   tax = min(asked.tax, sold.tax.units - own.sum(due => due.tax))
   overage = max(0, own.sum(due => due.total) + net + tax - sold.total.units)
   off = asked.refunded - (net - overage + tax)
@@ -219,11 +234,11 @@ fn plain_due(sold: Sale, asked: Asked, earlier: [Due]) -> Due? {
   Due { receipt: asked.receipt, unit, net, overage, tax, rounding, total }
 }
 
-// Small amounts make ties and exact fits common. The coupon on C may leave overage.
+// Small amounts make ties, exact fits and near misses common. The coupon on C may leave overage.
 fn small_sale(edit rng: random.Rng) -> Text {
   var events = "BEGIN; SCAN C 0.00; SCAN A 0.03", total = 3
   for _ in 0..rng.below(6) {
-    price = rng.below(4)
+    price = rng.below(7)
     events.add("; SCAN {["A", "B"][rng.below(2)]} 0.0{price}")
     total += price
   }
@@ -243,7 +258,7 @@ test "what's due agrees with a plain version" (seed: u64) {
       receipt: "S{rng.below(2)}#1",
       code: ["A", "B"][rng.below(2)],
       tax: rng.below(3),
-      refunded: rng.below(5),
+      refunded: rng.below(10),
     }
 
     numbers[next.register] += 1
