@@ -54,6 +54,7 @@ data ReturnRecord {
   net: Usd,
   overage: Usd,
   tax: Usd,
+  rounding: Usd,
   total: Usd,
   refunds: List<Payment>,
 }
@@ -142,6 +143,7 @@ fn return_record(made: Return) -> ReturnRecord {
     net: made.net,
     overage: made.overage,
     tax: made.tax,
+    rounding: made.rounding,
     total: made.total,
     refunds: made.line.slip.refunds,
   }
@@ -200,7 +202,7 @@ spec fn shows_return(record: ReturnRecord, made: Return) -> Bool {
     and record.is_checked == (made.unit is not none)
     and (record.code, record.description) == (made.line.slip.code, made.description)
     and (record.net, record.overage) == (made.net, made.overage)
-    and (record.tax, record.total) == (made.tax, made.total)
+    and (record.tax, record.rounding, record.total) == (made.tax, made.rounding, made.total)
     and record.refunds == made.line.slip.refunds
 }
 

@@ -774,11 +774,11 @@ test "the JSON has each return, checked or not, and the net total" with scenario
         + `"payments":[{"register":"R1","tender":"card","amount":26.49}],"change":0.00}],`
         + `"sales_total":26.49,"returns":[{"line":"R1#58","register":"R1",`
         + `"time":"2027-01-08T10:00:00","sale":"R1#51","is_checked":true,"code":"B",`
-        + `"description":"Razor","net":25.00,"overage":0.01,"tax":1.50,"total":26.49,`
+        + `"description":"Razor","net":25.00,"overage":0.01,"tax":1.50,"rounding":0.00,"total":26.49,`
         + `"refunds":[{"tender":"card","amount":20.00},{"tender":"cash",`
         + `"amount":6.49}]},{"line":"R1#59","register":"R1","time":"2027-01-08T11:00:00",`
         + `"sale":"R1#12","is_checked":false,"code":"C","description":"","net":3.00,`
-        + `"overage":0.00,"tax":0.20,"total":3.20,"refunds":[{"tender":"cash",`
+        + `"overage":0.00,"tax":0.20,"rounding":0.00,"total":3.20,"refunds":[{"tender":"cash",`
         + `"amount":3.20}]}],"returns_total":29.69,"net_total":-3.20,`
         + `"drawers":[{"drawer":"R1#50","register":"R1","opened":"2027-01-08T08:00:00",`
         + `"cash":{"float":100.00,"payments":0.00,"paid_in":0.00,"change":0.00,"refunds":9.69,`
@@ -1088,6 +1088,39 @@ test "a sale, a POSTVOID and a refused return may not be a cent off" with scenar
         problem: R1#14: 0.01 too much was handed back
 
         """,
+    }
+  })
+}
+
+test "the JSON has rounding, which may be negative, and its totals include it" with scenarios {
+  r1 = """
+    2027-01-08T09:00:00 R1 1 BEGIN
+    2027-01-08T09:00:00 R1 2 SCAN A 5.00 Soap
+    2027-01-08T09:00:00 R1 3 SCAN B 3.00 Milk
+    2027-01-08T09:00:00 R1 4 TAX 0.30
+    2027-01-08T09:00:00 R1 5 PAY card 8.30
+    2027-01-08T09:00:00 R1 6 END
+    2027-01-08T10:00:00 R1 7 RETURN R1#1 A 0.30 card 4.00 gift 1.28
+    2027-01-08T10:00:00 R1 8 RETURN R7#4 C 0.20 card 3.21
+    """
+  scenarios.run(main, autostart: false, () => {
+    write_file("r1.log", r1)
+    expect run_command("--json r1.log") == CommandResult {
+      stdout: `{"sales":[{"receipt":"R1#1","register":"R1","time":"2027-01-08T09:00:00",`
+        + `"items":[{"code":"A","description":"Soap","price":5.00,"discounts":[],`
+        + `"net":5.00},{"code":"B","description":"Milk","price":3.00,"discounts":[],`
+        + `"net":3.00}],"overage":[],"tax":0.30,"total":8.30,"payments":[{"register":"R1",`
+        + `"tender":"card","amount":8.30}],"change":0.00}],"sales_total":8.30,`
+        + `"returns":[{"line":"R1#7","register":"R1","time":"2027-01-08T10:00:00",`
+        + `"sale":"R1#1","is_checked":true,"code":"A","description":"Soap","net":5.00,`
+        + `"overage":0.00,"tax":0.30,"rounding":-0.02,"total":5.28,"refunds":[{"tender":"card",`
+        + `"amount":4.00},{"tender":"gift","amount":1.28}]},{"line":"R1#8","register":"R1",`
+        + `"time":"2027-01-08T10:00:00","sale":"R7#4","is_checked":false,"code":"C",`
+        + `"description":"","net":3.01,"overage":0.00,"tax":0.20,"rounding":0.00,"total":3.21,`
+        + `"refunds":[{"tender":"card","amount":3.21}]}],"returns_total":8.49,`
+        + `"net_total":-0.19,"drawers":[],"findings":[{"severity":"note","place":"R1#8",`
+        + `"message":"return not checked: R7#4 is older than these journals"}]}`
+        + "\n",
     }
   })
 }
