@@ -3,29 +3,31 @@ import random
 import ./helpers { books_of }
 import ./json_report
 
-// `kept` is the dollars that a move takes in, less what it hands back. A `*` stands for any line's
+// `kept` is the cents that a move takes in, less what it hands back. A `*` stands for any line's
 // id, and a `?` for a missing line.
 table Move  | events: Str                      | kept: Int {
   begin     | "BEGIN"                          | 0
   suspended | "BEGIN;SCAN A 1.00;SUSPEND"      | 0
   resume    | "RESUME *"                       | 0
-  resold    | "RESUME *;PAY cash 1.00;END"     | 1
-  recovered | "RESUME *;PAY card 1.00;RESTART" | 1
+  resold    | "RESUME *;PAY cash 1.00;END"     | 100
+  recovered | "RESUME *;PAY card 1.00;RESTART" | 100
   passed_on | "RESUME *;SUSPEND"               | 0
   scan      | "SCAN A 1.00"                    | 0
   void      | "VOID A 1.00"                    | 0
   offer     | "OFFER X 1.00 A A"               | 0
   coupon    | "COUPON C 2.00"                  | 0
-  pay       | "PAY cash 1.00"                  | 1
-  change    | "CHANGE 1.00"                    | -1
+  pay       | "PAY cash 1.00"                  | 100
+  change    | "CHANGE 1.00"                    | -100
   end       | "END"                            | 0
   suspend   | "SUSPEND"                        | 0
-  cancel    | "CANCEL card 1.00"               | -1
-  post_void | "POSTVOID * cash 1.00"           | -1
-  take_back | "RETURN * A 0.00 cash 1.00"      | -1
-  overpaid  | "RETURN * A 0.50 card 2.00"      | -2
+  cancel    | "CANCEL card 1.00"               | -100
+  post_void | "POSTVOID * cash 1.00"           | -100
+  take_back | "RETURN * A 0.00 cash 1.00"      | -100
+  overpaid  | "RETURN * A 0.50 card 2.00"      | -200
+  cent_over | "RETURN * A 0.00 cash 1.01"      | -101
+  cent_shy  | "RETURN * A 0.00 cash 0.99"      | -99
   unpaid    | "RETURN * A 0.00"                | 0
-  too_old   | "RETURN R0#0 A 0.50 cash 1.00"   | -1
+  too_old   | "RETURN R0#0 A 0.50 cash 1.00"   | -100
   restart   | "RESTART"                        | 0
   open      | "OPEN 5.00"                      | 0
   close     | "CLOSE"                          | 0
@@ -85,7 +87,7 @@ test "every cent is in a sale or a return, or is reported" (seed: u64) {
     else => 0
   })
 
-  expect books.net_total().units + reported == day.kept * 100
+  expect books.net_total().units + reported == day.kept
 }
 
 test "no scan is sold twice" (seed: u64) {
@@ -95,10 +97,11 @@ test "no scan is sold twice" (seed: u64) {
 }
 
 test "no scan comes back twice, and no sale gives back more than it took" (seed: u64) {
+  refund = each("", "card 1.02")
   var lines = disorderly_day(seed).lines
   for at, id in books_of(lines.join("\n")).sales.flat_map(sold => sold.transaction_ids) {
     for again in 0..3 {
-      lines.push("2027-01-08T09:00:01 R9 {3 * at + again} RETURN {id} A 0.50")
+      lines.push("2027-01-08T09:00:01 R9 {3 * at + again} RETURN {id} A 0.50 {refund}")
     }
   }
 

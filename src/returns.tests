@@ -284,3 +284,28 @@ test "what's due agrees with a plain version" (seed: u64) {
     total: made.total.units,
   })
 }
+
+// This register rounds each share of an offer to the nearest cent, so they needn't add up to it.
+test "an honest refund is a problem only once its sale has run out" (seed: u64) {
+  var rng = random.new(seed), sale = "OPEN 500.00; BEGIN", prices = List<Int>()
+  for at in 0..2 + rng.below(3) {
+    prices.push(100 + rng.below(900))
+    sale.add("; SCAN I{at} {Usd.units(prices[at])}")
+  }
+
+  (offer, full) = (rng.below(200), prices.sum())
+  sale.add("; OFFER X {Usd.units(offer)}; PAY card {Usd.units(full - offer)}; END")
+
+  var refunded = 0
+  for at, price in prices {
+    refund = price - (2 * offer * price + full) / (2 * full)
+    sale.add("; RETURN R1#2 I{at} 0.00 cash {Usd.units(refund)}")
+    refunded += refund
+
+    books = books_of(journal("R1", sale))
+    expect books.has_problems() == (refunded > full - offer)
+    expect books.returns_total().units <= full - offer
+    expect books.has_problems() or books.returns_total().units == refunded
+    expect books.drawers.map(drawer => drawer.expected().units) == [50_000 - refunded]
+  }
+}

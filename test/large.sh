@@ -63,6 +63,13 @@ BEGIN {
 "$PROGRAM" basket.log returns.log > out
 expect_line '10,000 returns, 16666.67 in all'
 
+# The same, with each refund a cent or two short, so that no unit fits exactly.
+sed 's/card 1\.6[67]$/card 1.65/' returns.log > short.log
+"$PROGRAM" basket.log short.log > out
+expect_line '10,000 returns, 16500.00 in all'
+test "$(grep -c ' -0.01  rounding$' out)" = 3333
+test "$(grep -c ' -0.02  rounding$' out)" = 6667
+
 # Two offers on 2,000 units each, where the first has to move off every unit that they share.
 awk "$put"'
 BEGIN {
