@@ -26,8 +26,11 @@ pub type Return {
 }
   // It balances, and never costs the customer anything.
   claim @total == @net - @overage + @tax + @rounding
-  claim @net >= 0 and @overage >= 0 and @tax >= 0 and @total >= 0
-  claim if @unit is none { @sale == @line.slip.transaction }
+  claim @net >= 0 and 0 <= @overage <= @net + @tax and @tax >= 0 and @total >= 0
+  // Rounding hides two cents at most, and only ever brings the total to what was handed back.
+  claim -0.02 <= @rounding <= 0.02
+  claim @rounding == 0 or @total == refunded(@line.slip)
+  claim if @unit is none { @sale == @line.slip.transaction and @rounding == 0 }
 
 pub fn Return.is_checked(self) -> Bool { @unit is not none }
 
@@ -150,6 +153,20 @@ fn unchecked(line: ReturnLine) -> Return {
 fn take_back(sold: Sale, line: ReturnLine, edit returned: Returned) -> Return {
   proved require returned.tax <= sold.tax and returned.total <= sold.total
 
+  // It counts at what was handed back just if that's within 0.02 of what's due, and the sale has
+  // that much left.
+  claim if succeeds {
+    off = refunded(line.slip) - (result.net - result.overage + result.tax)
+    (result.total == refunded(line.slip))
+      == (-0.02 <= off <= 0.02 and (old returned).total + refunded(line.slip) <= sold.total)
+  }
+
+  // What's gone from the sale includes the rounding.
+  claim if succeeds {
+    returned.total == (old returned).total + result.total
+      and returned.tax == (old returned).tax + result.tax
+  }
+
   unit = choose_unit(sold, line.slip, returned.units)
     else fail Issue.no_unit_left(sold.receipt.id, line.slip.code)
   net = sold.items[unit].net
@@ -185,9 +202,29 @@ fn choose_unit(sold: Sale, slip: ReturnSlip, gone: Set<Size>) -> Size? {
     every at in 0..sold.items.size { not is_left(at, sold, slip.code, gone) }
   }
 
+  // If any unit is within 0.02, it's the nearest, and the earliest of a tie.
+  claim if result is some(chosen) {
+    every at in 0..sold.items.size {
+      if is_left(at, sold, slip.code, gone) and distance(at, sold, slip) <= 0.02 {
+        (distance(chosen, sold, slip), chosen) <= (distance(at, sold, slip), at)
+      }
+    }
+  }
+
   refunded_net = money.total(slip.refunds) - slip.tax
   var nearest: Size? = none, highest: Size? = none
   for at, priced in sold.items {
+    invariant if nearest is some(best) {
+      best < at and is_left(best, sold, slip.code, gone) and 0 < distance(best, sold, slip) <= 0.02
+    }
+
+    invariant every other in 0..at {
+      if is_left(other, sold, slip.code, gone) and distance(other, sold, slip) <= 0.02 {
+        nearest is some(best)
+          and (distance(best, sold, slip), best) <= (distance(other, sold, slip), other)
+      }
+    }
+
     if priced.item.code != slip.code or gone.has(at) { continue }
     gap = (priced.net - refunded_net).abs()
     if gap == 0 { return at }
@@ -264,6 +301,10 @@ spec fn records(returned: Returned?, all: [Return], receipt: LineId) -> Bool {
 
 spec fn is_left(at: Size, sold: Sale, code: Text, gone: Set<Size>) -> Bool {
   at < sold.items.size and sold.items[at].item.code == code and not gone.has(at)
+}
+
+spec fn distance(at: Size, sold: Sale, slip: ReturnSlip) -> Usd {
+  (sold.items[at].net + slip.tax - refunded(slip)).abs()
 }
 
 pub spec fn is_older(id: LineId, all_journals: [Journal]) -> Bool {
