@@ -352,6 +352,46 @@ test "a journal's lines may end in carriage returns alone" with scenarios {
   })
 }
 
+test "a journal whose lines end in CR is still read once an LF is added" with scenarios {
+  r1 = """
+    # Register 1
+    2027-01-08T09:00:00 R1 1 BEGIN
+    2027-01-08T09:00:00 R1 2 SCAN A 5.00 Soap
+    2027-01-08T09:00:00 R1 3 PAY card 5.00
+    2027-01-08T09:00:00 R1 4 END
+    # Checked
+
+    """
+  r2 = """
+    2027-01-08T09:00:00 R2 1 TRAINING NOSALE
+    2027-01-08T09:00:00 R2 2 BEGIN
+    2027-01-08T09:00:00 R2 3 SCAN B 3.00 Milk
+    2027-01-08T09:00:00 R2 4 PAY card 3.00
+    2027-01-08T09:00:00 R2 5 END
+
+    """
+  scenarios.run(main, autostart: false, () => {
+    write_file("r1.log", r1.trim_end().replace("\n", "\r") + "\n")
+    write_file("r2.log", r2.replace("\n", "\r") + "\n")
+    expect run_command("r1.log r2.log") == CommandResult {
+      stdout: """
+        Sale R1#1 at R1, 2027-01-08T09:00:00
+              5.00  A Soap
+              5.00  total
+              5.00  paid by card
+
+        Sale R2#2 at R2, 2027-01-08T09:00:00
+              3.00  B Milk
+              3.00  total
+              3.00  paid by card
+
+        2 sales, 8.00 in all
+
+        """,
+    }
+  })
+}
+
 type Line = comment | blank | unreadable | sale
 type Lines = List<Line> where it.size <= 8
 
