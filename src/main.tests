@@ -1,4 +1,5 @@
 // These tests run the real main on a simulated machine.
+import random
 import server/scenarios { CommandResult, run_command, start_command, write_file }
 import ./helpers { journal }
 
@@ -392,29 +393,64 @@ test "a journal whose lines end in CR is still read once an LF is added" with sc
   })
 }
 
-type Line = comment | blank | unreadable | sale
+type Line = comment | blank | unreadable | training | sale
 type Lines = List<Line> where it.size <= 8
 
-test "the report is the same however a journal's lines end" (lines: Lines) with scenarios {
+const endings: List<Text> = ["\n", "\r\n", "\r"]
+
+fn text_of(lines: Lines) -> Text {
   var text = ""
   for at, line in lines {
     text.add(match line {
       :comment => "# A comment\n"
       :blank => "\n"
       :unreadable => "2027-01-08T09:0\n"
+      :training => journal("R{at}", "TRAINING NOSALE")
       :sale => journal("R{at}", discounted_sale)
     })
   }
 
+  text
+}
+
+test "the report is the same however a journal's lines end" (lines: Lines) with scenarios {
+  text = text_of(lines)
   scenarios.run(main, autostart: false, () => {
     write_file("r1.log", text)
     expected = run_command("r1.log")
-    for ending in ["\n", "\r\n", "\r"] {
+    for ending in endings {
       for contents in [text, "\u{feff}{text}", text.trim_suffix("\n")] {
         write_file("r1.log", contents.replace("\n", ending))
         expect run_command("r1.log") == expected
       }
     }
+  })
+}
+
+test "the report is the same however the endings are mixed" (lines: Lines, seed: u64)
+    with scenarios {
+  text = text_of(lines)
+  var rng = random.new(seed), mixed = ""
+  for line in text.lines() {
+    // Straight after a CR, an LF would be part of that ending.
+    first = if line.is_empty() and mixed.ends_with("\r") { 1 } else { 0 }
+    mixed.add("{line}{endings[first + rng.below(endings.size - first)]}")
+  }
+
+  scenarios.run(main, autostart: false, () => {
+    write_file("r1.log", text)
+    expected = run_command("r1.log")
+    write_file("r1.log", mixed)
+    expect run_command("r1.log") == expected
+  })
+}
+
+// The padding puts an ending's first byte at every even offset, and then at every odd one.
+test "each ending counts once, wherever it falls in a long file" with scenarios {
+  ending = each("\n", "\r\n", "\r")
+  scenarios.run(main, autostart: false, () => {
+    write_file("r1.log", "# {"-".repeat(each(100_000, 100_001))}{ending.repeat(100_000)}?\n")
+    expect run_command("r1.log").stdout.contains("\nproblem: r1.log:100001: ")
   })
 }
 
