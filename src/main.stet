@@ -31,27 +31,34 @@ fn read_journals(files: [cli.File]) -> Collector {
   collector
 }
 
-// A line ends in LF or CR LF, or in a file that has no LF, in CR.
+const byte_order_mark = "\u{feff}"
+const line_endings = ascii_set("\r\n")
+
+// LF, CR LF and a lone CR each end one line.
 fn each_line(path: Path, handle: fn([u8])) {
   var reader = io.reader(path)
-  if has_line_feed(edit reader) {
-    reader.each_line(line => handle(line))
-  } else {
-    // To the reader, the whole file is one line.
-    reader.each_line(whole => {
-      for line in whole.split('\r') { handle(line) }
-    })
+  skip_prefix(edit reader, byte_order_mark)
+  while reader.fill(1) > 0 {
+    size = next_line_size(edit reader)
+    handle(reader.buffered()[..size])
+    reader.skip(size)
+    skip_prefix(edit reader, "\r")
+    skip_prefix(edit reader, "\n")
   }
 }
 
-// Looks ahead, and consumes nothing, since a pipe can't be read twice.
-fn has_line_feed(edit reader: io.Reader) -> Bool {
-  while not reader.buffered().has('\n') {
+// Buffers the next line, and returns its size without its ending.
+fn next_line_size(edit reader: io.Reader) -> Size {
+  loop {
+    if reader.buffered().find_in(line_endings) is some(at) { return at }
     seen = reader.buffered().size
-    if reader.fill(2 * seen + 1) == seen { return false }
+    if reader.fill(2 * seen + 1) == seen { return seen }
   }
+}
 
-  true
+fn skip_prefix(edit reader: io.Reader, prefix: [u8]) {
+  _ = reader.fill(prefix.size)
+  if reader.buffered().starts_with(prefix) { reader.skip(prefix.size) }
 }
 
 fn main() -> u8 {

@@ -454,14 +454,21 @@ test "each ending counts once, wherever it falls in a long file" with scenarios 
   })
 }
 
-test "a carriage return ends no line in a file that has a line feed anywhere" with scenarios {
+test "a carriage return ends a line even in a file that has a line feed" with scenarios {
   sale = journal("R1", discounted_sale).replace("\n", "\r")
-  scenarios.run(main, autostart: false, () => {
+  with_journal(discounted_sale, () => {
     write_file(
-      "r1.log",
+      "cr.log",
       each("# R1\r{sale}\n", "\n# R1\r{sale}", "# {"-".repeat(100_000)}\r{sale}\n"),
     )
-    expect run_command("r1.log") == CommandResult { stdout: "0 sales, 0.00 in all\n" }
+    expect run_command("cr.log") == run_command("r1.log")
+  })
+}
+
+test "a carriage return ends a line even within a description" with scenarios {
+  with_journal("BEGIN; SCAN A 4.00 Hand\rsoap; PAY card 4.00; END", () => {
+    stdout = run_command("r1.log").stdout
+    expect stdout.contains(" 4.00  A Hand\n") and stdout.contains("\nproblem: r1.log:3: ")
   })
 }
 
