@@ -472,6 +472,106 @@ test "a carriage return ends a line even within a description" with scenarios {
   })
 }
 
+test "a last line with no ending is a problem if more could have followed" with scenarios {
+  r1 = """
+    2027-01-08T09:00:00 R1 1 OPEN 100.00
+    2027-01-08T09:00:00 R1 2 RETURN R0#20 B 0.00
+    """
+  r2 = """
+    2027-01-08T09:00:00 R2 1 OPEN 14.00
+    2027-01-08T09:00:00 R2 2 CLOSE
+    """
+  r3 = """
+    2027-01-08T09:00:00 R3 1 OPEN 20.00
+    2027-01-08T09:00:00 R3 2 CLOSE 19.00
+    """
+  r4 = """
+    2027-01-08T09:00:00 R4 1 BEGIN
+    2027-01-08T09:00:00 R4 2 SCAN A 5.00 Soap
+    2027-01-08T09:00:00 R4 3 PAY card 5.00
+    2027-01-08T09:00:00 R4 4 END
+    """
+  scenarios.run(main, autostart: false, () => {
+    write_file("r1.log", r1.replace("\n", "\r\n"))
+    write_file("r2.log", r2)
+    write_file("r3.log", r3)
+    write_file("r4.log", r4)
+    expect run_command("r1.log r2.log r3.log r4.log") == CommandResult {
+      exit_code: 1,
+      stderr: "rebuild-sales: the report lists problems\n",
+      stdout: """
+        Sale R4#1 at R4, 2027-01-08T09:00:00
+              5.00  A Soap
+              5.00  total
+              5.00  paid by card
+
+        1 sale, 5.00 in all
+
+        Drawer  Opened               Closed               Expected  Counted   Over
+        R1#1    2027-01-08T09:00:00  -                      100.00        -      -
+        R2#1    2027-01-08T09:00:00  -                       14.00        -      -
+        R3#1    2027-01-08T09:00:00  2027-01-08T09:00:00     20.00    19.00  -1.00
+
+        problem: r1.log:2: this line has no ending, so it may be cut short
+        problem: r2.log:2: this line has no ending, so it may be cut short
+
+        """,
+    }
+  })
+}
+
+test "a line that's cut short gives way to a whole copy" with scenarios {
+  copy1 = """
+    2027-01-08T09:00:00 R1 1 BEGIN
+    2027-01-08T09:00:00 R1 2 SCAN A 5.00 Sham
+    """
+  copy2 = """
+    2027-01-08T09:00:00 R1 1 BEGIN
+    2027-01-08T09:00:00 R1 2 SCAN A 5.00 Shampoo
+    2027-01-08T09:00:00 R1 3 PAY card 5.00
+    2027-01-08T09:00:00 R1 4 END
+    2027-01-08T09:00:00 R1 5 BEGIN
+    2027-01-08T09:00:00 R1 6 SCAN B 3.00 Milk
+    2027-01-08T09:00:00 R1 7 PAY card 3.00
+    2027-01-08T09:00:00 R1 8 END
+    2027-01-08T09:00:00 R1 9 POSTVOID R1#5
+    """
+  r1 = """
+    2027-01-08T09:00:00 R1 1 BEGIN
+    2027-01-08T09:00:00 R1 2 SCAN A 5.00 Shampoo
+    2027-01-08T09:00:00 R1 3 PAY card 5.00
+    2027-01-08T09:00:00 R1 4 END
+    2027-01-08T09:00:00 R1 5 BEGIN
+    2027-01-08T09:00:00 R1 6 SCAN B 3.00 Milk
+    2027-01-08T09:00:00 R1 7 PAY card 3.00
+    2027-01-08T09:00:00 R1 8 END
+    2027-01-08T09:00:00 R1 9 POSTVOID R1#5 card 3.00
+
+    """
+  scenarios.run(main, autostart: false, () => {
+    write_file("copy1.log", copy1)
+    write_file("copy2.log", copy2)
+    write_file("r1.log", r1)
+    expect run_command("copy1.log copy2.log r1.log") == CommandResult {
+      exit_code: 1,
+      stderr: "rebuild-sales: the report lists problems\n",
+      stdout: """
+        Sale R1#1 at R1, 2027-01-08T09:00:00
+              5.00  A Shampoo
+              5.00  total
+              5.00  paid by card
+
+        1 sale, 5.00 in all
+
+        problem: copy1.log:2: this line has no ending, so it may be cut short
+        problem: copy2.log:9: this line has no ending, so it may be cut short
+        note: R1#5: no sale: it was canceled afterward
+
+        """,
+    }
+  })
+}
+
 test "a return may name the transaction that began its sale, and names the receipt" with scenarios {
   r1 = """
     2027-01-08T08:00:00 R1 1 OPEN 100.00
