@@ -572,6 +572,30 @@ test "a line that's cut short gives way to a whole copy" with scenarios {
   })
 }
 
+// Every event, with and without the fields that it may leave out.
+const every_event =
+  "OPEN 50.00; BEGIN; SCAN A1 3.00 Caf\u{e9} soap; SCAN B1 1.00; SCAN B1 1.00; VOID B1 1.00;"
+    + "OFFER X1 1.00 A1 B1; COUPON C1 0.25 A1; COUPON C2 0.50; VOIDCOUPON C2; SUSPEND; RESUME R1#02;"
+    + "TAX 0.20; PAY cash 5.00; CHANGE 2.05; END; RETURN R1#12 B1 0.00 cash 0.70 card 0.03;"
+    + "BEGIN; PAY cash 2.00; CANCEL cash 1.00 card 1.00; BEGIN; PAY cash 2.00; RESTART;"
+    + "POSTVOID R1#21 cash 1.00 card 1.00; PAIDIN 1.00 found; PAIDOUT 2.00 window cleaner; NOSALE;"
+    + "DROP 10.00; TRAINING SCAN A1 3.00; CLOSE 40.25; OPEN 10.00; CLOSE"
+
+test "a copy that's cut at any byte of any event adds nothing but its own problem" with scenarios {
+  lines = journal("R1", every_event).lines()
+  line = lines[each(0..lines.size)]
+  with_journal(every_event, () => {
+    whole = run_command("r1.log")
+    expect whole.exit_code == 0
+    for size in 0..=line.size {
+      write_file("copy.log", line.bytes[..size])
+      report = run_command("copy.log r1.log").stdout.lines()
+      expect report.filter(each => not each.starts_with("problem: copy.log:1: "))
+        == whole.stdout.lines()
+    }
+  })
+}
+
 test "a return may name the transaction that began its sale, and names the receipt" with scenarios {
   r1 = """
     2027-01-08T08:00:00 R1 1 OPEN 100.00
