@@ -24,6 +24,8 @@ sale of 5.00 has no rounding, and is still a problem of 0.01.
 12. Each return's total is its net, less its overage, plus its tax and rounding, and its rounding is
     never more than 0.02 either way.
 13. Whichever line endings a journal has, and however they're mixed, the books are the same.
+14. A last line that's cut short never changes the books that a whole copy gives, apart from its own
+    problem.
 
 ## Other rules
 - Lines are ordered by their numbers, and baskets joined by their RESUMEs, so clocks needn't agree.

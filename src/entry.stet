@@ -74,9 +74,11 @@ pub table BadLine | message: Str {
   bad_code        | "expected a code in printable ASCII"
   bad_amount      | "expected an amount from 0.00 to 9999999.99, with two decimal places"
   bad_tender      | "expected cash, card, gift, check or other"
+  no_ending       | "this line has no ending, so it may be cut short"
 }
 
-pub fn parse(line: Str) -> Entry {
+// Only a file's last line can lack an ending.
+pub fn parse(line: Str, has_ending: Bool = true) -> Entry {
   // A line is training just if its event begins with that word, whatever comes after it.
   claim if succeeds {
     line.word_list().size >= 4
@@ -86,7 +88,23 @@ pub fn parse(line: Str) -> Entry {
   words = line.words().list()
   if words.size < 4 { fail BadLine.too_short }
   time = parse_time(words[0])
-  Entry { id: parse_id(words[1], words[2]), time, event: parse_event(words[3..]) }
+  id = parse_id(words[1], words[2])
+  event = parse_event(words[3..])
+  if not has_ending and may_be_cut_short(event) { fail BadLine.no_ending }
+  Entry { id, time, event }
+}
+
+// Whether this event could be just the start of a different one. An amount that's cut short can't
+// be read, and nothing is kept of a reason or of what follows TRAINING.
+fn may_be_cut_short(event: Event) -> Bool {
+  match event {
+    :ring(:scan(_) | :discount(_) | :void_coupon(_)) => true
+    :resume(_) | :cancel(_) | :post_void(_, _) | :take_back(_) => true
+    :drawer(:close(counted)) => counted is none
+    :ring(:void(_, _) | :tax(_)) | :pay(_) | :give_change(_) => false
+    :drawer(:open(_) | :paid_in(_) | :paid_out(_) | :drop(_) | :no_sale) => false
+    :begin | :end | :suspend | :restart | :training | :lost(_) => false
+  }
 }
 
 fn parse_event(words: [Str]) -> Event {

@@ -82,3 +82,48 @@ test "a bad line says what's wrong with it" {
   expect event_of("PAY cash 10.0") fails :bad_amount
   expect event_of("PAY CASH 10.00") fails :bad_tender
 }
+
+fn unended(text: Str) -> Event {
+  parse("2027-01-08T09:30:00 R1 17 {text}", has_ending: false).event
+}
+
+test "a line with no ending can't be read if it could be the start of a different one" {
+  texts: List<Text> = [
+    "SCAN A 1.00",
+    "SCAN A 1.00 Soap ",
+    "OFFER X 1.00",
+    "COUPON C 1.00 A",
+    "VOIDCOUPON C",
+    "RESUME R1#1",
+    "CANCEL",
+    "CANCEL cash 1.00",
+    "POSTVOID R1#1",
+    "RETURN R1#1 A 0.00 cash 1.00",
+    "CLOSE",
+  ]
+  for text in texts { expect unended(text) fails :no_ending }
+}
+
+test "any other line is read the same without its ending" {
+  texts: List<Text> = [
+    "BEGIN",
+    "VOID A 1.00",
+    "TAX 1.00",
+    "PAY cash 1.00",
+    "CHANGE 1.00",
+    "END",
+    "SUSPEND",
+    "RESTART",
+    "OPEN 1.00",
+    "PAIDIN 1.00",
+    "PAIDOUT 1.00 sta",
+    "DROP 1.00",
+    "NOSALE",
+    "CLOSE 1.00",
+    "TRAINING SCAN A 1.00",
+  ]
+  for text in texts { expect unended(text) == event_of(text) }
+
+  expect unended("SCAN A 1.0") fails :bad_amount
+  expect unended("CANCEL cash") fails :bad_event
+}

@@ -16,6 +16,9 @@ pub fn journal(register: Str, events: Str, hour: Int = 9) -> Text {
 
 pub fn books_of(text: Str) -> Books {
   var collector = Collector()
-  for index, line in text.lines() { collector.add_line("test.log", index + 1, line) }
+  for index, line in text.lines() {
+    collector.add_line("test.log", index + 1, line, has_ending: true)
+  }
+
   books.rebuild(collector)
 }

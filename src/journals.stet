@@ -30,7 +30,7 @@ pub type Collector {
 
 pub fn Collector.new() -> Collector { Collector {} }
 
-pub fn Collector.add_line(edit self, file: Str, line_number: Int, bytes: [u8]) {
+pub fn Collector.add_line(edit self, file: Str, line_number: Int, bytes: [u8], has_ending: Bool) {
   // A line that can be read is added to its own register's, and one that can't is listed.
   spec text = bytes.utf8_lossy()
   spec is_skipped = text.is_blank() or text.trim_start().starts_with("#")
@@ -38,7 +38,7 @@ pub fn Collector.add_line(edit self, file: Str, line_number: Int, bytes: [u8]) {
     @lines_of(register)
       == (old self).lines_of(register)
         + if not is_skipped
-            and entry.parse(text) returns read_line
+            and entry.parse(text, has_ending) returns read_line
             and read_line.id.register == register {
               [read_line]
             } else {
@@ -46,7 +46,7 @@ pub fn Collector.add_line(edit self, file: Str, line_number: Int, bytes: [u8]) {
             }
   }
 
-  claim if not is_skipped and entry.parse(text) fails {
+  claim if not is_skipped and entry.parse(text, has_ending) fails {
     @unreadable.size == old @unreadable.size + 1
   }
 
@@ -54,7 +54,7 @@ pub fn Collector.add_line(edit self, file: Str, line_number: Int, bytes: [u8]) {
   line = bytes.utf8_lossy()
   if line.is_blank() or line.trim_start().starts_with("#") { return }
 
-  parsed = entry.parse(line) catch reason {
+  parsed = entry.parse(line, has_ending) catch reason {
     @unreadable.push(UnreadableLine { file, line_number, reason })
     return
   }

@@ -1,6 +1,9 @@
 fn collector_of(lines: [Str]) -> Collector {
   var collector = Collector()
-  for index, line in lines { collector.add_line("a.log", index + 1, line) }
+  for index, line in lines {
+    collector.add_line("a.log", index + 1, line, has_ending: true)
+  }
+
   collector
 }
 
@@ -56,6 +59,7 @@ test "blank lines and comments are skipped, and other lines are reported" {
 
 test "a description needn't be UTF-8" {
   var collector = Collector()
-  collector.add_line("a.log", 1, concat(["2027-01-08T09:00:00 R1 1 SCAN 1 1.00 Caf", [u8(0xe9)]]))
+  line = concat(["2027-01-08T09:00:00 R1 1 SCAN 1 1.00 Caf", [u8(0xe9)]])
+  collector.add_line("a.log", 1, line, has_ending: true)
   expect collector.unreadable.is_empty()
 }

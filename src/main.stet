@@ -22,9 +22,9 @@ fn read_journals(files: [cli.File]) -> Collector {
   var collector = Collector()
   for file in files {
     var line_number = 0
-    each_line(file.path(), line => {
+    each_line(file.path(), (line, has_ending) => {
       line_number += 1
-      collector.add_line(file.text(), line_number, line)
+      collector.add_line(file.text(), line_number, line, has_ending)
     })
   }
 
@@ -34,13 +34,13 @@ fn read_journals(files: [cli.File]) -> Collector {
 const byte_order_mark = "\u{feff}"
 const line_endings = ascii_set("\r\n")
 
-// LF, CR LF and a lone CR each end one line.
-fn each_line(path: Path, handle: fn([u8])) {
+// LF, CR LF and a lone CR each end one line. `handle` gets each line, and whether it has an ending.
+fn each_line(path: Path, handle: fn([u8], Bool)) {
   var reader = io.reader(path)
   skip_prefix(edit reader, byte_order_mark)
   while reader.fill(1) > 0 {
     size = next_line_size(edit reader)
-    handle(reader.buffered()[..size])
+    handle(reader.buffered()[..size], size < reader.buffered().size)
     reader.skip(size)
     skip_prefix(edit reader, "\r")
     skip_prefix(edit reader, "\n")

@@ -659,9 +659,11 @@ test "a wrong refund and a second return of one unit are problems" with scenario
     2027-01-08T09:00:05 R1 6 END
     2027-01-08T11:00:00 R1 7 RETURN R1#1 A 0.00 card 4.85
     2027-01-08T12:00:00 R1 8 RETURN R1#1 B 0.00 card 3.13
+
     """
   r2 = """
     2027-01-08T10:00:00 R2 1 RETURN R1#1 A 0.00 gift 5.99
+
     """
   scenarios.run(main, autostart: false, () => {
     write_file("r1.log", r1)
@@ -715,6 +717,7 @@ test "the refund says which unit came back, and tax is cut to what's left" with 
     2027-01-08T10:00:00 R1 10 RETURN R1#1 A 0.20 card 3.20
     2027-01-08T10:00:01 R1 11 RETURN R1#1 A 0.40 card 5.00
     2027-01-08T10:00:02 R1 12 RETURN R1#1 A 0.00 card 2.00
+
     """
   scenarios.run(main, autostart: false, () => {
     write_file("r1.log", r1)
@@ -773,6 +776,7 @@ test "a sale's overage comes off the return that would go past its total" with s
     2027-01-08T10:00:00 R1 9 RETURN R1#1 B 0.30 card 6.30
     2027-01-08T10:00:01 R1 10 RETURN R1#1 C 0.10 card 1.60
     2027-01-08T10:00:02 R1 11 RETURN R1#1 A 0.00
+
     """
   scenarios.run(main, autostart: false, () => {
     write_file("r1.log", r1)
@@ -923,6 +927,7 @@ test "a return from an older sale counts unchecked, and the net may be negative"
     2027-01-08T10:00:00 R1 200 RETURN R1#199 A 0.35 card 5.35
     2027-01-08T10:00:01 R1 201 RETURN R3#40 B 0.50 card 0.30
     2027-01-08T10:00:02 R1 202 RETURN R1#900 A 0.00 card 2.00
+
     """
   scenarios.run(main, autostart: false, () => {
     write_file("r1.log", r1)
@@ -969,6 +974,7 @@ test "the JSON has each return, checked or not, and the net total" with scenario
     2027-01-08T09:00:06 R1 57 END
     2027-01-08T10:00:00 R1 58 RETURN R1#51 B 1.50 card 20.00 cash 6.49
     2027-01-08T11:00:00 R1 59 RETURN R1#12 C 0.20 cash 3.20
+
     """
   scenarios.run(main, autostart: false, () => {
     write_file("r1.log", r1)
@@ -1057,6 +1063,7 @@ test "a refund may be 0.02 off either way, but not 0.03" with scenarios {
     2027-01-08T10:00:00 R1 10 RETURN R1#1 B 0.00 card 1.98
     2027-01-08T10:00:00 R1 11 RETURN R1#1 C 0.00 card 3.03
     2027-01-08T10:00:00 R1 12 RETURN R1#1 D 0.00 card 3.97
+
     """
   scenarios.run(main, autostart: false, () => {
     write_file("r1.log", r1)
@@ -1122,6 +1129,7 @@ test "the unit is the nearest within 0.02, or else the highest" with scenarios {
     2027-01-08T10:00:00 R1 10 RETURN R1#1 A 0.00 card 4.99
     2027-01-08T10:00:00 R1 11 RETURN R1#1 B 0.00 card 2.01
     2027-01-08T10:00:00 R1 12 RETURN R1#1 A 0.00 card 4.94
+
     """
   scenarios.run(main, autostart: false, () => {
     write_file("r1.log", r1)
@@ -1180,6 +1188,7 @@ test "a whole sale comes back with its odd cent on another item" with scenarios 
     2027-01-08T10:00:00 R2 1 RETURN R1#1 C 0.00 card 0.66
     2027-01-08T10:00:00 R2 2 RETURN R1#1 B 0.00 card 0.67
     2027-01-08T10:00:00 R2 3 RETURN R1#1 A 0.00 card 0.67
+
     """
   scenarios.run(main, autostart: false, () => {
     write_file("r1.log", r1)
@@ -1228,6 +1237,7 @@ test "a cent of tax that the sale didn't take is rounding" with scenarios {
     2027-01-08T09:00:00 R1 5 PAY card 8.30
     2027-01-08T09:00:00 R1 6 END
     2027-01-08T10:00:00 R1 7 RETURN R1#1 A 0.31 card 5.31
+
     """
   scenarios.run(main, autostart: false, () => {
     write_file("r1.log", r1)
@@ -1273,6 +1283,7 @@ test "a sale, a POSTVOID and a refused return may not be a cent off" with scenar
     2027-01-08T09:20:00 R1 12 END
     2027-01-08T10:00:00 R1 13 POSTVOID R1#9 card 4.01
     2027-01-08T10:00:00 R1 14 RETURN R1#1 Z 0.00 card 0.01
+
     """
   scenarios.run(main, autostart: false, () => {
     write_file("r1.log", r1)
@@ -1309,6 +1320,7 @@ test "the JSON has rounding, which may be negative, and its totals include it" w
     2027-01-08T09:00:00 R1 6 END
     2027-01-08T10:00:00 R1 7 RETURN R1#1 A 0.30 card 4.00 gift 1.28
     2027-01-08T10:00:00 R1 8 RETURN R7#4 C 0.20 card 3.21
+
     """
   scenarios.run(main, autostart: false, () => {
     write_file("r1.log", r1)
