@@ -139,6 +139,22 @@ pub spec fn History.kept(self) -> Usd { @transactions().sum(each => kept(each)) 
 
 pub spec fn History.transactions(self) -> [Transaction] { @parts.map(part => part.transaction) }
 
+// A CANCEL or a POSTVOID canceled this transaction, or one that leads back to it by RESUMEs.
+pub spec fn History.is_canceled_from(self, at: Int) -> Bool {
+  any other in 0..@parts.size {
+    (@parts[other].transaction.ending is :canceled or @parts[other].transaction.is_post_voided)
+      and leads_back(@parts, other, at)
+  }
+}
+
+spec fn leads_back(parts: [Part], from: Int, to: Int) -> Bool {
+  from == to
+    or (parts.get(from) is some(part)
+      and part.parent is some(parent)
+      and parent < from
+      and leads_back(parts, parent, to))
+}
+
 pub spec fn transactions_in(all: [History]) -> [Transaction] {
   all.flat_map(history => history.transactions())
 }

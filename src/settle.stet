@@ -21,6 +21,9 @@ pub fn settle(history: History, edit findings: List<Finding>) -> Sale? {
     has_payment(made) and made.total <= history.kept()
   }
 
+  // If it has no payment of its own either, nothing that went on from its last one was canceled.
+  claim if result is some(made) and is_carried_over(made) { last_payment_stands(made, history) }
+
   kept = history.money_kept()
   var sold: Sale? = none
   var unmatched_voids = Set<LineId>()  // A part that was resumed twice is replayed twice.
@@ -219,6 +222,17 @@ spec fn is_whole_basket(parts: [Transaction]) -> Bool {
 spec fn has_end(sold: Sale) -> Bool { sold.parts.last() is some(last) and last.ending is :finished }
 
 spec fn has_payment(sold: Sale) -> Bool { sold.tendered.payments.size > 0 }
+
+spec fn is_carried_over(sold: Sale) -> Bool {
+  sold.parts.last() is some(last) and last.ending is :restarted and last.payments.size == 0
+}
+
+spec fn last_payment_stands(sold: Sale, history: History) -> Bool {
+  sold.parts.find_last_where(part => part.payments.size > 0) is some(paid)
+    and any at in 0..history.transactions().size {
+      history.transactions()[at] == sold.parts[paid] and not history.is_canceled_from(at)
+    }
+}
 
 spec fn changes_in(parts: [Transaction]) -> [Change] {
   parts.flat_map(part => part.steps.map(step => step.change))
