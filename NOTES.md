@@ -43,6 +43,9 @@ sale of 5.00 has no rounding, and is still a problem of 0.01.
   as handed back if all of the basket's transactions together have kept less than its total.
 - A cut-off transaction that took no payment itself is the sale only if the basket has no other, and
   of several, the earliest by the clocks is. Otherwise it's just noted as cut off.
+- It's also just noted as cut off if a CANCEL or POSTVOID, with or without a refund, canceled another
+  transaction that leads back to its last payment, even one of 0.00. A RESUME leads back only to a
+  transaction that was suspended or cut off.
 - A basket that's rung up afresh and paid for again after a restart is a second sale.
 - After a restart, only a RESUME of the cut-off transaction carries its payments over. One that names
   an earlier suspension goes on without them.

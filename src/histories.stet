@@ -129,6 +129,32 @@ pub fn History.path_to(self, end: Size) -> List<Size> {
   path
 }
 
+// For each transaction, whether it was canceled, or one that leads back to it was.
+pub fn History.cancellations(self) -> List<Bool> {
+  claim result.size == @transactions().size
+  claim every at in 0..result.size {
+    if @is_canceled_from(at) { result[at] }
+  }
+
+  var marks = @parts.map(part => part.transaction.is_canceled())
+  for at in reverse 0..@parts.size {
+    invariant marks.size == @parts.size and are_passed_back(marks, @parts, at)
+    invariant every each, part in @parts {
+      if part.transaction.is_canceled() { marks[each] }
+    }
+
+    if marks[at] and @parts[at].parent is some(parent) { marks[parent] = true }
+  }
+
+  prove every from: Size, to: Size {
+    if from < marks.size and marks[from] and leads_back(@parts, from, to) { marks.get(to) == true }
+  } by {
+    if from < marks.size { marks_lead_back(marks, @parts, from, to) }
+  }
+
+  marks
+}
+
 pub fn History.money_kept(self) -> Usd {
   claim result == @kept()
 
@@ -148,11 +174,22 @@ pub spec fn History.is_canceled_from(self, at: Int) -> Bool {
 }
 
 spec fn leads_back(parts: [Part], from: Int, to: Int) -> Bool {
+  decreases max(from, 0)
+
   from == to
     or (parts.get(from) is some(part)
       and part.parent is some(parent)
       and parent < from
       and leads_back(parts, parent, to))
+}
+
+// Each marked part from `start` on has its parent marked too.
+spec fn are_passed_back(marks: [Bool], parts: [Part], start: Int) -> Bool {
+  every at, part in parts {
+    if at >= start and marks.get(at) == true and part.parent is some(parent) {
+      marks.get(parent) == true
+    }
+  }
 }
 
 pub spec fn transactions_in(all: [History]) -> [Transaction] {
@@ -189,4 +226,14 @@ proof fn money_adds_up(all: [History]) {
   claim all.sum(history => history.kept()) == transactions_in(all).sum(each => kept(each))
 
   if all.size > 0 { money_adds_up(all[..all.size - 1]) }
+}
+
+proof fn marks_lead_back(marks: [Bool], parts: [Part], from: Int, to: Int) {
+  require marks.size == parts.size and are_passed_back(marks, parts, 0) and 0 <= from < parts.size
+  claim if marks[from] and leads_back(parts, from, to) { marks.get(to) == true }
+  decreases from
+
+  if parts[from].parent is some(parent) and parent < from {
+    marks_lead_back(marks, parts, parent, to)
+  }
 }

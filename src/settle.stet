@@ -25,6 +25,7 @@ pub fn settle(history: History, edit findings: List<Finding>) -> Sale? {
   claim if result is some(made) and is_carried_over(made) { last_payment_stands(made, history) }
 
   kept = history.money_kept()
+  cancellations = history.cancellations()
   var sold: Sale? = none
   var unmatched_voids = Set<LineId>()  // A part that was resumed twice is replayed twice.
   for end in history.ends().sorted_by(at => precedence(history.transaction(at))) {
@@ -38,7 +39,7 @@ pub fn settle(history: History, edit findings: List<Finding>) -> Sale? {
       path = whole_path(history, end)
       if is_cut_off_before_payment(last) {
         if sold is not none { fail Issue.cut_off }
-        carry_over(history, path, kept, edit unmatched_voids) else fail Issue.cut_off
+        carry_over(history, path, kept, cancellations, edit unmatched_voids) else fail Issue.cut_off
       } else {
         replay(history, path, edit unmatched_voids)
       }
@@ -99,18 +100,20 @@ fn whole_path(history: History, end: Size) -> List<Size> {
   path
 }
 
-// Returns the sale if payments in earlier transactions settle the basket, and weren't handed back.
-// If not, it was just cut off, and nothing else that's wrong with it is reported.
+// Returns the sale if payments in earlier transactions settle the basket, and weren't canceled or
+// handed back. If not, it was just cut off, and nothing else that's wrong with it is reported.
 fn carry_over(
   history: History,
   path: [Size],
   kept: Usd,
+  cancellations: [Bool],
   edit unmatched_voids: Set<LineId>,
 ) -> Sale? {
   proved require is_whole_path(path, history)
   claim if result is some(made) { is_sale_of(made, path, history) and has_payment(made) }
 
-  if path.all(at => history.transaction(at).payments.is_empty()) { return none }
+  last_paid = try path.last_where(at => not history.transaction(at).payments.is_empty())
+  if cancellations[last_paid] { return none }
   var voids = Set<LineId>()
   made = replay(history, path, edit voids) catch _ { return none }
   if kept < made.total { return none }

@@ -33,6 +33,8 @@ pub data Transaction {
   has_lost_lines: Bool = false,
 }
 
+pub fn Transaction.is_canceled(self) -> Bool { @ending is :canceled or @is_post_voided }
+
 pub fn Transaction.money_kept(self) -> Usd {
   claim result == kept(self)
 
