@@ -291,6 +291,124 @@ test "a basket with overage still has to balance, at 0.00 or more" with scenario
   )
 }
 
+test "a coupon that was taken off for an absent item is overage, after any other" with scenarios {
+  r1 = """
+    2027-01-08T09:00:00 R1 1 BEGIN
+    2027-01-08T09:00:00 R1 2 SCAN A 5.00
+    2027-01-08T09:00:00 R1 3 SCAN B 25.00
+    2027-01-08T09:00:00 R1 4 COUPON M 1.00 A
+    2027-01-08T09:00:00 R1 5 VOID A 5.00
+    2027-01-08T09:00:00 R1 6 PAY card 24.00
+    2027-01-08T09:00:00 R1 7 END
+    2027-01-08T09:00:00 R1 8 RETURN R1#1 B 0.00 card 24.00
+
+    """
+  r2 = """
+    2027-01-08T09:00:00 R2 1 BEGIN
+    2027-01-08T09:00:00 R2 2 SCAN A 0.99
+    2027-01-08T09:00:00 R2 3 SCAN B 25.00
+    2027-01-08T09:00:00 R2 4 COUPON Q 2.00 Y Z
+    2027-01-08T09:00:00 R2 5 COUPON P 0.50 Z
+    2027-01-08T09:00:00 R2 6 OFFER X 3.00 Z
+    2027-01-08T09:00:00 R2 7 COUPON M 1.00 A
+    2027-01-08T09:00:00 R2 8 TAX 1.50
+    2027-01-08T09:00:00 R2 9 PAY card 23.99
+    2027-01-08T09:00:00 R2 10 END
+
+    """
+  scenarios.run(main, autostart: false, () => {
+    write_file("r1.log", r1)
+    write_file("r2.log", r2)
+    expect run_command("r1.log r2.log") == CommandResult {
+      stdout: """
+        Sale R1#1 at R1, 2027-01-08T09:00:00
+             25.00  B
+             -1.00  overage on coupon M
+             24.00  total
+             24.00  paid by card
+
+        Sale R2#1 at R2, 2027-01-08T09:00:00
+              0.00  A (0.99 - 0.99 coupon M)
+             25.00  B
+             -0.01  overage on coupon M
+             -2.00  overage on coupon Q
+             -0.50  overage on coupon P
+              1.50  tax
+             23.99  total
+             23.99  paid by card
+
+        2 sales, 47.99 in all
+
+        Return R1#8 at R1, 2027-01-08T09:00:00, from sale R1#1
+             25.00  B
+             -1.00  overage
+             24.00  total
+             24.00  refunded by card
+
+        1 return, 24.00 in all
+        23.99 net of returns
+
+        note: R1#1: coupon M has 1.00 of overage
+        note: R2#1: coupon M has 0.01 of overage
+        note: R2#1: coupon Q has 2.00 of overage
+        note: R2#1: coupon P has 0.50 of overage
+
+        """,
+    }
+  })
+}
+
+test "such a coupon lapses if it wasn't taken off, and an offer always does" with scenarios {
+  r1 = """
+    2027-01-08T09:00:00 R1 1 BEGIN
+    2027-01-08T09:00:00 R1 2 SCAN B 25.00
+    2027-01-08T09:00:00 R1 3 COUPON M 1.00 A
+    2027-01-08T09:00:00 R1 4 PAY card 25.00
+    2027-01-08T09:00:00 R1 5 END
+
+    """
+  r2 = """
+    2027-01-08T09:00:00 R2 1 BEGIN
+    2027-01-08T09:00:00 R2 2 SCAN B 25.00
+    2027-01-08T09:00:00 R2 3 COUPON M 1.00 A
+    2027-01-08T09:00:00 R2 4 COUPON N 2.00 A
+    2027-01-08T09:00:00 R2 5 PAY card 24.00
+    2027-01-08T09:00:00 R2 6 END
+
+    """
+  r3 = """
+    2027-01-08T09:00:00 R3 1 BEGIN
+    2027-01-08T09:00:00 R3 2 SCAN B 25.00
+    2027-01-08T09:00:00 R3 3 OFFER X 1.00 A
+    2027-01-08T09:00:00 R3 4 PAY card 24.00
+    2027-01-08T09:00:00 R3 5 END
+
+    """
+  scenarios.run(main, autostart: false, () => {
+    write_file("r1.log", r1)
+    write_file("r2.log", r2)
+    write_file("r3.log", r3)
+    expect run_command("r1.log r2.log r3.log") == CommandResult {
+      exit_code: 1,
+      stderr: "rebuild-sales: the report lists problems\n",
+      stdout: """
+        Sale R1#1 at R1, 2027-01-08T09:00:00
+             25.00  B
+             25.00  total
+             25.00  paid by card
+
+        1 sale, 25.00 in all
+
+        problem: R2#1: no sale: it comes to 25.00, but 24.00 was paid
+        problem: R2#1: 24.00 was taken that belongs to no sale
+        problem: R3#1: no sale: it comes to 25.00, but 24.00 was paid
+        problem: R3#1: 24.00 was taken that belongs to no sale
+
+        """,
+    }
+  })
+}
+
 test "a paid basket that's cut off again elsewhere counts where it was paid" with scenarios {
   with_journal("BEGIN; SCAN A 4.00; PAY card 4.00; RESTART", () => {
     write_file("r2.log", "2027-01-08T09:05:00 R2 1 RESUME R1#1\n2027-01-08T09:05:01 R2 2 RESTART\n")
