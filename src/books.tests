@@ -1,6 +1,8 @@
+import random
 import ./discounts { Overage }
 import ./findings { Issue }
 import ./helpers { books_of, journal }
+import ./money { Usd }
 
 // Describes each sale, and then each finding. R1 starts with its drawer open.
 fn outcome(text: Str) -> List<Text> {
@@ -41,6 +43,41 @@ test "training counts for nothing" {
 test "a basket that doesn't balance is left out, and its money is reported" {
   expect at_r1("BEGIN; SCAN A 3.00; PAY cash 5.00; CHANGE 2.01; END")
     == ["R1#1 refused(unbalanced(3.00, 2.99))", "R1#1 unexplained_money(2.99)"]
+}
+
+// B is in the basket, A was voided and Z was never scanned. The register takes off each discount
+// that names B, and any of the others.
+test "a basket is a sale if all or none of its stray coupons were taken off" (seed: u64) {
+  var rng = random.new(seed), events = "BEGIN; SCAN A 5.00; SCAN B 4.00; SCAN C 3.00"
+  var due = 7, taken_off = 0, strays = List<Overage>()
+  for number in 0..rng.below(5) {
+    kind = if rng.below(4) == 0 { "OFFER" } else { "COUPON" }
+    codes = ["A", "Z", "A Z", "Z B"][rng.below(4)]
+    amount = if codes == "Z B" { rng.below(2) } else { rng.below(5) }
+    events += "; {kind} D{9 - number} {amount}.00 {codes}"
+    if codes == "Z B" {
+      due -= amount
+    } else {
+      if rng.below(4) > 0 { taken_off += amount }
+      if kind == "COUPON" and amount > 0 {
+        strays.push(Overage { kind: :coupon, code: "D{9 - number}", amount: Usd(amount) })
+      }
+    }
+  }
+
+  paid = due - taken_off
+  ending = ["END", "RESTART", "RESTART; RESUME R1#1; RESTART"][rng.below(3)]
+  books = books_of(
+    journal("R1", "{events}; VOID A 5.00; PAY cash 20.00; CHANGE {20 - paid}.00; {ending}")
+  )
+  sales = books.sales.map(sold => (sold.total, copy sold.overage))
+  if taken_off == 0 {
+    expect sales == [(Usd(paid), [])]
+  } else if paid >= 0 and Usd(taken_off) == strays.sum(each => Usd(each.amount)) {
+    expect sales == [(Usd(paid), strays)]
+  } else {
+    expect sales == [] and books.has_problems()
+  }
 }
 
 test "a void that matches nothing cancels nothing" {

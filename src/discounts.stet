@@ -111,6 +111,11 @@ pub spec fn subtotal(items: [Item], discounts: [Discount]) -> Usd {
   items.sum(item => Usd(item.price)) - discounts.sum(each => worth(each, items))
 }
 
+// The coupons above 0.00 that have none of their items in the basket.
+pub spec fn strays(items: [Item], discounts: [Discount]) -> [Discount] {
+  discounts.filter(each => each.kind == :coupon and each.amount > 0 and not items.any(item => covers(each, item)))
+}
+
 spec fn carried(items: [PricedItem], kind: DiscountKind, code: Text) -> Usd {
   items.sum(priced => priced.shares.sum(share => amount_as(share, kind, code)))
 }

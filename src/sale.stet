@@ -69,12 +69,11 @@ pub fn Sale.of(
   }
 
   // However its discounts fall, a basket is refused only if it's empty, comes to less than 0.00 or
-  // isn't paid for exactly.
+  // isn't paid for exactly, with either all or none of its stray coupons taken off.
   spec due = discounts.subtotal(basket.items, basket.discounts) + basket.tax
-  claim succeeds
-    == (basket.items.size > 0
-      and due >= 0
-      and due == (old tendered).payments.sum(each => each.payment.amount) - (old tendered).change)
+  spec strays = discounts.strays(basket.items, basket.discounts).sum(each => Usd(each.amount))
+  spec taken = (old tendered).payments.sum(each => each.payment.amount) - (old tendered).change
+  claim succeeds == (basket.items.size > 0 and taken >= 0 and (taken == due or taken == due - strays))
 
   if basket.items.is_empty() { fail Refusal.no_items }
   pricing = discounts.price_items(basket.items, basket.discounts, basket.tax) catch e {
