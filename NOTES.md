@@ -16,7 +16,8 @@ sale of 5.00 has no rounding, and is still a problem of 0.01.
    out, in its own shift. That includes a RETURN's cash, even if the return is refused.
 7. No money goes missing silently: whatever a basket took is in a sale, was handed back, or is
    reported.
-8. A basket that balances at 0.00 or more is never refused for its discounts.
+8. A basket that balances at 0.00 or more, with all or none of its stray coupons taken off, is never
+   refused for its discounts.
 9. No unit of a sale is returned twice, and its returns never total more than it took.
 10. Sales, less returns, plus the money reported as problems, equal all payments less all change and
     refunds, to the cent.
@@ -59,15 +60,17 @@ sale of 5.00 has no rounding, and is still a problem of 0.01.
 - A RESUME or a POSTVOID may name a later transaction.
 - A refund has to equal what the basket took, but may be in another tender.
 - Discounts are matched to the items that are in the basket at the end. One falls on those of its
-  items that are left, and lapses if none is. A line can't tell which of several units with a code
-  earned it, so it takes those with the most left to pay, even one that was scanned later.
+  items that are left. If none is, an offer lapses, and a coupon is stray, as README.md explains. A
+  line can't tell which of several units with a code earned it, so it takes those with the most left
+  to pay, even one that was scanned later.
 - Discounts that name fewer items are spread first, and those on the whole basket last. Each is split
   by what's left to pay on its items. Odd cents go to the largest remainders, then to earlier items.
 - If a discount doesn't fit on what's left, earlier ones that share its items make just enough room,
   by falling more on their other items. If that isn't enough, they're all spread afresh, largest
   first, with those on the whole basket still last.
 - If neither order fits, the first is kept, with overage. A sale's overage is listed and noted in the
-  order of spreading.
+  order of spreading, and then come any stray coupons.
+- A basket that balances neither way is reported at what it comes to without its stray coupons.
 - A basket whose total, with tax, would be below 0.00 is no sale, whatever was handed back. The
   problem names the first discount that didn't fit when they were spread largest first.
 - Cash that moves with no drawer open is a problem, and starts a drawer with a float of 0.00.

@@ -45,6 +45,25 @@ test "a basket that doesn't balance is left out, and its money is reported" {
     == ["R1#1 refused(unbalanced(3.00, 2.99))", "R1#1 unexplained_money(2.99)"]
 }
 
+test "a coupon that was taken off for an item that was never scanned is overage" {
+  expect at_r1("BEGIN; SCAN B 25.00; COUPON M 1.00 A; PAY card 24.00; END") == [
+    "R1#1 sold 24.00 at R1",
+    "R1#1 {Issue.overage(Overage { kind: :coupon, code: "M", amount: 1.00 })}",
+  ]
+}
+
+test "stray coupons make no sale of a basket that's empty, below 0.00, or cut off unpaid" {
+  expect at_r1("BEGIN; COUPON M 1.00 A; TAX 1.00; END") == ["R1#1 refused(no_items)"]
+  expect at_r1("BEGIN; SCAN B 0.99; COUPON M 1.00 A; CHANGE 0.01; END")
+    == ["R1#1 refused(unbalanced(0.99, -0.01))", "R1#1 unexplained_money(-0.01)"]
+  expect at_r1("BEGIN; SCAN B 1.00; COUPON M 1.00 A; RESTART") == ["R1#1 cut_off"]
+}
+
+test "a stray coupon that was voided isn't taken off" {
+  expect at_r1("BEGIN; SCAN B 3.00; COUPON M 1.00 A; VOIDCOUPON M; PAY card 2.00; END")
+    == ["R1#1 refused(unbalanced(3.00, 2.00))", "R1#1 unexplained_money(2.00)"]
+}
+
 // B is in the basket, A was voided and Z was never scanned. The register takes off each discount
 // that names B, and any of the others.
 test "a basket is a sale if all or none of its stray coupons were taken off" (seed: u64) {

@@ -17,10 +17,11 @@ pub type PricedItem {
   claim 0 <= @net <= @item.price
   claim every share in @shares { share.amount > 0 }
 
-// What's left of a discount once its units are at 0.00. It comes off the total, and off no item.
+// What's left of a discount once its units are at 0.00, or all of a coupon that has none. It comes
+// off the total, and off no item.
 pub data Overage { kind: DiscountKind, code: Text, amount: Shortfall }
 
-// The overage is in the order of spreading.
+// The overage is in the order of spreading, and any stray coupons come last.
 pub data Pricing { items: List<PricedItem>, overage: List<Overage> }
 
 pub fn Pricing.subtotal(self) -> Usd {
@@ -47,6 +48,27 @@ pub fn price_items(items: [Item], discounts: [Discount], tax: Amount) -> Pricing
 
   if usual.subtotal() + tax < 0 { fail TooLarge { code: misfit.code } }
   usual
+}
+
+// A stray coupon has none of its items in the basket, so `price_items` lets it lapse. This is the
+// overage if the register took them all off anyway.
+pub fn stray_overage(items: [PricedItem], discounts: [Discount]) -> List<Overage> {
+  spec coupons = strays(items.map(priced => priced.item), discounts)
+  claim is_all_of(result, coupons)
+  claim result.sum(each => Usd(each.amount)) == coupons.sum(each => Usd(each.amount))
+
+  var overage = List<Overage>()
+  for at, discount in discounts {
+    invariant is_all_of(overage, strays(items.map(priced => priced.item), discounts[..at]))
+    invariant overage.sum(each => Usd(each.amount))
+      == strays(items.map(priced => priced.item), discounts[..at]).sum(each => Usd(each.amount))
+
+    if discount.kind != :coupon or discount.amount == 0 { continue }
+    if find_earners(items, discount).has(true) { continue }
+    overage.push(Overage { kind: :coupon, code: discount.code, amount: discount.amount })
+  }
+
+  overage
 }
 
 fn spread_in_order(items: [Item], discounts: [Discount]) -> Pricing {
@@ -106,6 +128,28 @@ pub spec fn carries(priced: [PricedItem], overage: [Overage], discounts: [Discou
     }
 }
 
+// The same, except that the overage then goes on with each stray coupon.
+pub spec fn carries_with_strays(
+  priced: [PricedItem],
+  overage: [Overage],
+  discounts: [Discount],
+) -> Bool {
+  coupons = strays(priced.map(each => each.item), discounts)
+  first = overage.size - coupons.size
+  first >= 0
+    and carries(priced, overage[..first], discounts)
+    and is_all_of(overage[first..], coupons)
+}
+
+// The overage is just these discounts, in full and in order.
+spec fn is_all_of(overage: [Overage], discounts: [Discount]) -> Bool {
+  overage.size == discounts.size and every at, each in overage {
+    each.kind == discounts[at].kind
+      and each.code == discounts[at].code
+      and Usd(each.amount) == Usd(discounts[at].amount)
+  }
+}
+
 // What the register asks for before tax, wherever the discounts fall.
 pub spec fn subtotal(items: [Item], discounts: [Discount]) -> Usd {
   items.sum(item => Usd(item.price)) - discounts.sum(each => worth(each, items))
@@ -113,7 +157,9 @@ pub spec fn subtotal(items: [Item], discounts: [Discount]) -> Usd {
 
 // The coupons above 0.00 that have none of their items in the basket.
 pub spec fn strays(items: [Item], discounts: [Discount]) -> [Discount] {
-  discounts.filter(each => each.kind == :coupon and each.amount > 0 and not items.any(item => covers(each, item)))
+  discounts.filter(
+    each => each.kind == :coupon and each.amount > 0 and not items.any(item => covers(each, item))
+  )
 }
 
 spec fn carried(items: [PricedItem], kind: DiscountKind, code: Text) -> Usd {

@@ -358,6 +358,20 @@ test "a coupon that was taken off for an absent item is overage, after any other
   })
 }
 
+test "the JSON lists such a coupon as overage" with scenarios {
+  with_journal("BEGIN; SCAN B 25.00; COUPON M 1.00 A; PAY card 24.00; END", () => {
+    expect run_command("--json r1.log") == CommandResult {
+      stdout: `{"sales":[{"receipt":"R1#1","register":"R1","time":"2027-01-08T09:00:04","items":[`
+        + `{"code":"B","description":"","price":25.00,"discounts":[],"net":25.00}],`
+        + `"overage":[{"kind":"coupon","code":"M","amount":1.00}],"tax":0.00,"total":24.00,`
+        + `"payments":[{"register":"R1","tender":"card","amount":24.00}],"change":0.00}],`
+        + `"sales_total":24.00,"returns":[],"returns_total":0.00,"net_total":24.00,"drawers":[],`
+        + `"findings":[{"severity":"note","place":"R1#1","message":"coupon M has 1.00 of overage"}]}`
+        + "\n",
+    }
+  })
+}
+
 test "such a coupon lapses if it wasn't taken off, and an offer always does" with scenarios {
   r1 = """
     2027-01-08T09:00:00 R1 1 BEGIN

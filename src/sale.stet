@@ -27,9 +27,11 @@ pub type Sale {
   pub readonly basket: ProofOnly<Basket>,
   pub readonly parts: ProofOnly<List<Transaction>>,  // the transactions that it was rung up in
 }
-  // It has its basket's items and tax, and every discount that stands in that basket.
+  // It has its basket's items and tax, and every discount that stands in that basket. Its stray
+  // coupons either all lapse, or are all overage.
   claim @items.map(priced => priced.item) == @basket.items and @tax == @basket.tax
   claim discounts.carries(@items, @overage, @basket.discounts)
+    or discounts.carries_with_strays(@items, @overage, @basket.discounts)
   // It balances, and the store never pays anyone to take its goods.
   claim @total == @items.sum(priced => priced.net) - @overage.sum(each => Usd(each.amount)) + @tax
   claim @total >= 0
@@ -73,16 +75,20 @@ pub fn Sale.of(
   spec due = discounts.subtotal(basket.items, basket.discounts) + basket.tax
   spec strays = discounts.strays(basket.items, basket.discounts).sum(each => Usd(each.amount))
   spec taken = (old tendered).payments.sum(each => each.payment.amount) - (old tendered).change
-  claim succeeds == (basket.items.size > 0 and taken >= 0 and (taken == due or taken == due - strays))
+  claim succeeds
+    == (basket.items.size > 0 and taken >= 0 and (taken == due or taken == due - strays))
 
   if basket.items.is_empty() { fail Refusal.no_items }
-  pricing = discounts.price_items(basket.items, basket.discounts, basket.tax) catch e {
+  var pricing = discounts.price_items(basket.items, basket.discounts, basket.tax) catch e {
     fail Refusal.discount_too_large(e.code)
   }
 
   total = pricing.subtotal() + basket.tax
   paid = tendered.payments.sum(each => each.payment.amount) - tendered.change
-  if total != paid { fail Refusal.unbalanced(total, paid) }
+  if total != paid {
+    pricing.overage.append(discounts.stray_overage(pricing.items, basket.discounts))
+    if paid < 0 or pricing.subtotal() + basket.tax != paid { fail Refusal.unbalanced(total, paid) }
+  }
 
   register = if tendered.payments.last_where(each => each.payment.amount > 0) is some(last) {
     copy last.register
@@ -96,7 +102,7 @@ pub fn Sale.of(
     items: pricing.items,
     overage: pricing.overage,
     tax: basket.tax,
-    total,
+    total: paid,
     tendered,
     transaction_ids,
     basket: proof_only(basket),
