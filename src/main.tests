@@ -1571,6 +1571,47 @@ test "the JSON has rounding, which may be negative, and its totals include it" w
   })
 }
 
+test "a POSTVOID of a RETURN line, or of a missing one, is said to name no transaction"
+    with scenarios {
+  r1 = """
+    2027-01-08T09:00:00 R1 1 BEGIN
+    2027-01-08T09:00:00 R1 2 SCAN A 5.00
+    2027-01-08T09:00:00 R1 3 PAY card 5.00
+    2027-01-08T09:00:00 R1 4 END
+    2027-01-08T09:00:00 R1 5 RETURN R1#1 A 0.00 card 5.00
+    2027-01-08T09:00:00 R1 6 POSTVOID R1#5
+    2027-01-08T09:00:00 R1 7 POSTVOID R9#1 card 2.00
+
+    """
+  scenarios.run(main, autostart: false, () => {
+    write_file("r1.log", r1)
+    expect run_command("r1.log") == CommandResult {
+      exit_code: 1,
+      stderr: "rebuild-sales: the report lists problems\n",
+      stdout: """
+        Sale R1#1 at R1, 2027-01-08T09:00:00
+              5.00  A
+              5.00  total
+              5.00  paid by card
+
+        1 sale, 5.00 in all
+
+        Return R1#5 at R1, 2027-01-08T09:00:00, from sale R1#1
+              5.00  A
+              5.00  total
+              5.00  refunded by card
+
+        1 return, 5.00 in all
+        0.00 net of returns
+
+        problem: R1#6: 0.00 was handed back for R1#5, which is no transaction in these journals
+        problem: R1#7: 2.00 was handed back for R9#1, which is no transaction in these journals
+
+        """,
+    }
+  })
+}
+
 const readme: [u8] = embed "../README.md"
 const example_r1: [u8] = embed "../example/r1.log"
 const example_r2: [u8] = embed "../example/r2.log"
