@@ -1612,6 +1612,27 @@ test "a POSTVOID of a RETURN line, or of a missing one, is said to name no trans
   })
 }
 
+test "a POSTVOID is said to name no transaction just if no BEGIN or RESUME is there"
+    with scenarios {
+  events = every_event.split(';').map(event => event.trim())
+  number = each(0..=events.size + 1)
+  is_transaction =
+    events.get(number - 1) is some(event) and (event == "BEGIN" or event.starts_with("RESUME"))
+  with_journal(every_event, () => {
+    write_file("r2.log", journal("R2", "POSTVOID R1#{number}"))
+    problems = run_command("r1.log r2.log").stdout
+      .lines()
+      .filter(line => line.starts_with("problem: R2#1: "))
+    if is_transaction {
+      expect problems == []
+    } else {
+      expect problems == [
+        "problem: R2#1: 0.00 was handed back for R1#{number}, which is no transaction in these journals",
+      ]
+    }
+  })
+}
+
 const readme: [u8] = embed "../README.md"
 const example_r1: [u8] = embed "../example/r1.log"
 const example_r2: [u8] = embed "../example/r2.log"
