@@ -56,7 +56,7 @@ pub fn Issue.message(self) -> Text {
     :canceled => "no sale: the basket was canceled"
     :post_voided => "no sale: it was canceled afterward"
     :nothing_to_post_void(id, refunded) =>
-      "{refunded} was handed back for {id}, which isn't in these journals"
+      "{refunded} was handed back for {id}, which is no transaction in these journals"
     :cut_off => "no sale: a restart cut the basket off"
     :recovered => "counted as a sale: a restart cut the basket off after it was paid in full"
     :overage(overage) => "{overage.kind} {overage.code} has {overage.amount} of overage"

@@ -50,7 +50,7 @@ test "a problem with money says how much, and which way it went" {
   expect remark(:unexplained_money(0.01)) == "problem: 0.01 was taken that belongs to no sale"
   expect remark(:unexplained_money(-0.01)) == "problem: 0.01 too much was handed back"
   expect remark(:nothing_to_post_void(id, 3.00))
-    == "problem: 3.00 was handed back for R1#7, which isn't in these journals"
+    == "problem: 3.00 was handed back for R1#7, which is no transaction in these journals"
   expect remark(:refused(:unbalanced(3.00, 2.99)))
     == "problem: no sale: it comes to 3.00, but 2.99 was paid"
 }
