@@ -27,6 +27,10 @@ test "$(grep -c '^R[0-3]#1 .* 200100.00 ' out)" = 4
 # The same year, with carriage returns alone.
 tr '\n' '\r' < year.log | "$PROGRAM" /dev/stdin | cmp - out
 
+# The same year, with each kind of ending in turn.
+awk '{ printf "%s%s", $0, (NR % 3 == 0 ? "\n" : NR % 3 == 1 ? "\r\n" : "\r") }' year.log |
+  "$PROGRAM" /dev/stdin | cmp - out
+
 # The same year, with a return from every tenth sale, and a second try at every hundredth.
 awk "$put"'
 $4 == "RESUME" && ++sales % 10 == 0 {
@@ -94,3 +98,27 @@ BEGIN {
 "$PROGRAM" overage.log > out
 expect_line '1 sale, 5.00 in all'
 test "$(grep -cxF 'note: R1#1: coupon M has 0.01 of overage' out)" = 2000
+
+# 10,000 items, and as many stray coupons, which the register took off.
+awk "$put"'
+BEGIN {
+  put("R1", "BEGIN")
+  for (item = 0; item < 10000; item++) { put("R1", "SCAN B 2.00"); put("R1", "COUPON M 1.00 A") }
+  put("R1", "PAY card 10000.00"); put("R1", "END")
+}' > strays.log
+"$PROGRAM" strays.log > out
+expect_line '1 sale, 10000.00 in all'
+test "$(grep -cxF 'note: R1#1: coupon M has 1.00 of overage' out)" = 10000
+
+# A paid basket that's resumed and cut off 100,000 times, and then canceled with no refund.
+awk "$put"'
+BEGIN {
+  put("R1", "BEGIN"); put("R1", "SCAN A 5.00"); put("R1", "PAY card 5.00")
+  for (again = 0; again < 100000; again++) { put("R1", "RESTART"); put("R1", "RESUME R1#1") }
+  put("R1", "CANCEL")
+}' > restarts.log
+code=0
+"$PROGRAM" restarts.log > out 2> err || code=$?
+test "$code" = 1
+expect_line '0 sales, 0.00 in all'
+expect_line 'problem: R1#1: 5.00 was taken that belongs to no sale'
