@@ -1,9 +1,9 @@
 # Notes
 
 ## Open question
-May rounding take a sale's returns past what the sale took? The ticket on rounding allows any refund
-within 0.02, but doesn't name rule 9, which forbids that. Rule 9 is kept. So 5.01 handed back for a
-sale of 5.00 has no rounding, and is still a problem of 0.01.
+Does rule 14 cover a line that's unreadable when whole? `PAY card 5.000` can't be read, but a copy that
+stops just before its last 0 has a good PAY, and such last lines are to be read as they always were.
+So that copy is used, and can change the books. The unreadable line is still a problem.
 
 ## Rules that must always hold
 1. Each sale's items, less its overage, plus tax, equal its payments minus change, to the cent.
