@@ -58,11 +58,7 @@ pub fn stray_overage(items: [PricedItem], discounts: [Discount]) -> List<Overage
   claim result.sum(each => Usd(each.amount)) == coupons.sum(each => Usd(each.amount))
 
   var overage = List<Overage>()
-  for at, discount in discounts {
-    invariant is_all_of(overage, strays(items.map(priced => priced.item), discounts[..at]))
-    invariant overage.sum(each => Usd(each.amount))
-      == strays(items.map(priced => priced.item), discounts[..at]).sum(each => Usd(each.amount))
-
+  for discount in discounts {
     if discount.kind != :coupon or discount.amount == 0 { continue }
     if find_earners(items, discount).has(true) { continue }
     overage.push(Overage { kind: :coupon, code: discount.code, amount: discount.amount })

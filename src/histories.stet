@@ -138,6 +138,7 @@ pub fn History.cancellations(self) -> List<Bool> {
 
   var marks = @parts.map(part => part.transaction.is_canceled())
   for at in reverse 0..@parts.size {
+    // A part comes after its parent, so one pass from the end takes a mark all the way back.
     invariant marks.size == @parts.size and are_passed_back(marks, @parts, at)
     invariant every each, part in @parts {
       if part.transaction.is_canceled() { marks[each] }
