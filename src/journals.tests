@@ -30,6 +30,11 @@ test "a line that's given twice counts once" {
   expect outline([line, line]) == ("R1#1", [])
 }
 
+test "copies that differ only in a reason, or after TRAINING, count once" {
+  line = "2027-01-08T09:00:00 R1 1 {each("PAIDIN 1.00", "PAIDOUT 1.00", "TRAINING")}"
+  expect outline(["{line} stamps", "{line} window cleaner"]) == ("R1#1", [])
+}
+
 test "a line whose copies differ is lost" {
   one = "2027-01-08T09:00:00 R1 1 PAY cash 1.00"
   two = each("2027-01-08T09:00:00 R1 1 PAY cash 2.00", "2027-01-09T09:00:00 R1 1 PAY cash 1.00")
