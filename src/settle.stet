@@ -1,4 +1,6 @@
 // Decides whether a basket was sold, and accounts for its money.
+part restarts
+
 import ./basket { Basket }
 import ./entry { Change, LineId }
 import ./findings { Finding, Issue, money_in, money_reported }
@@ -14,50 +16,24 @@ pub fn settle(history: History, edit findings: List<Finding>) -> Sale? {
     == (result?.total else 0) + money_reported(findings) - money_reported(old findings)
 
   claim if result is some(made) { is_rung_up(made) and is_from(made, history) }
+  claim if result is some(made) { obeys_restart_rules(made, history) }
 
-  // With no END, only its money shows that a basket was sold, so it must have been paid for, and
-  // the store must still have it all.
-  claim if result is some(made) and not has_end(made) {
-    has_payment(made) and made.total <= history.kept()
-  }
-
-  // If it has no payment of its own either, nothing that went on from its last one was canceled.
-  claim if result is some(made) and is_carried_over(made) { last_payment_stands(made, history) }
-
-  kept = history.money_kept()
-  cancellations = history.cancellations()
+  takings = takings_of(history)
   var sold: Sale? = none
   var unmatched_voids = Set<LineId>()  // A part that was resumed twice is replayed twice.
   for end in history.ends().sorted_by(at => precedence(history.transaction(at))) {
-    invariant if sold is some(made) and not has_end(made) {
-      has_payment(made) and made.total <= kept
-    }
+    invariant if sold is some(made) { obeys_restart_rules(made, history) }
 
     last = history.transaction(end)
     line = last.id
-    candidate = {
-      path = whole_path(history, end)
-      if is_cut_off_before_payment(last) {
-        if sold is not none { fail Issue.cut_off }
-        carry_over(history, path, kept, cancellations, edit unmatched_voids) else fail Issue.cut_off
-      } else {
-        replay(history, path, edit unmatched_voids)
-      }
-    } catch issue {
+    made = sale_ending_at(history, end, takings, sold, edit unmatched_voids) catch issue {
       findings.push(Finding { line, issue })
       continue
     }
 
-    if sold is some(first) {
-      findings.push(Finding { line, issue: :already_sold(first.receipt.id) })
-    } else if last.ending is :restarted and kept < candidate.total {
-      // Another transaction of the basket has handed the payment back.
-      findings.push(Finding { line, issue: :cut_off })
-    } else {
-      if last.ending is :restarted { findings.push(Finding { line, issue: :recovered }) }
-      for each in candidate.overage { findings.push(Finding { line, issue: :overage(each) }) }
-      sold = candidate
-    }
+    if last.ending is :restarted { findings.push(Finding { line, issue: :recovered }) }
+    for each in made.overage { findings.push(Finding { line, issue: :overage(each) }) }
+    sold = made
   }
 
   for line in unmatched_voids {
@@ -66,7 +42,7 @@ pub fn settle(history: History, edit findings: List<Finding>) -> Sale? {
     findings.push(Finding { line, issue: :unmatched_void })
   }
 
-  unexplained = kept - (sold?.total else 0)
+  unexplained = takings.kept - (sold?.total else 0)
   if unexplained != 0 {
     findings.push(Finding {
       line: history.transaction(0).id,
@@ -77,48 +53,43 @@ pub fn settle(history: History, edit findings: List<Finding>) -> Sale? {
   sold
 }
 
-// Of two transactions that could be the sale, one that was finished wins, then one that took a
-// payment itself, and then the earlier.
-fn precedence(last: Transaction) -> (Bool, Bool, Receipt) {
-  (last.ending is :restarted, is_cut_off_before_payment(last), receipt_of(last))
-}
-
-fn is_cut_off_before_payment(last: Transaction) -> Bool {
-  last.ending is :restarted and last.payments.is_empty()
-}
-
-// The positions of the basket's transactions from its first to `end`. Fails with the reason if they
-// can't be a sale, whatever is in them.
-fn whole_path(history: History, end: Size) -> List<Size> {
+// Returns the sale of the basket's transactions from its first to `end`, or fails with the reason
+// why there's none. `sold` is the sale that the basket already has, if any.
+fn sale_ending_at(
+  history: History,
+  end: Size,
+  takings: Takings,
+  sold: Sale?,
+  edit unmatched_voids: Set<LineId>,
+) -> Sale {
+  proved require are_takings_of(takings, history)
   claim if fails issue { money_in(issue) == 0 }
-  claim if succeeds { is_whole_path(result, history) and result.last() == end }
+  claim if succeeds {
+    sold is none and result.receipt.id == history.transactions()[end].id
+  }
+
+  claim if succeeds {
+    is_rung_up(result) and is_from(result, history) and obeys_restart_rules(result, history)
+  }
 
   path = history.path_to(end)
   if path.any(at => history.transaction(at).is_post_voided) { fail Issue.post_voided }
   if start_issue(history.transaction(0)) is some(issue) { fail issue }
-  if ending_issue(history.transaction(end)) is some(issue) { fail issue }
-  path
+  match history.transaction(end).ending {
+    :finished => sell(history, path, sold, edit unmatched_voids)
+    :restarted => recover(history, path, takings, sold, edit unmatched_voids)
+    :canceled => fail Issue.canceled
+    :suspended => fail Issue.never_resumed
+    :unfinished => fail Issue.unfinished
+  }
 }
 
-// Returns the sale if payments in earlier transactions settle the basket, and weren't canceled or
-// handed back. If not, it was just cut off, and nothing else that's wrong with it is reported.
-fn carry_over(
-  history: History,
-  path: [Size],
-  kept: Usd,
-  cancellations: [Bool],
-  edit unmatched_voids: Set<LineId>,
-) -> Sale? {
+// The path is rung up even if the basket is already sold, since a fault of its own comes first.
+fn sell(history: History, path: [Size], sold: Sale?, edit unmatched_voids: Set<LineId>) -> Sale {
   proved require is_whole_path(path, history)
-  claim if result is some(made) { is_sale_of(made, path, history) and has_payment(made) }
 
-  last_paid = try path.last_where(at => not history.transaction(at).payments.is_empty())
-  if cancellations[last_paid] { return none }
-  var voids = Set<LineId>()
-  made = replay(history, path, edit voids) catch _ { return none }
-  if kept < made.total { return none }
-
-  unmatched_voids.add_all(voids)
+  made = replay(history, path, edit unmatched_voids)
+  if sold is some(first) { fail Issue.already_sold(first.receipt.id) }
   made
 }
 
@@ -177,17 +148,6 @@ fn start_issue(first: Transaction) -> Issue? {
   }
 }
 
-fn ending_issue(last: Transaction) -> Issue? {
-  match last.ending {
-    :finished => none
-    :canceled => :canceled
-    :suspended => :never_resumed
-    // A customer who has paid in full leaves with the goods, whether or not the register says END.
-    :restarted => none
-    :unfinished => :unfinished
-  }
-}
-
 fn receipt_of(last: Transaction) -> Receipt { Receipt { time: last.last_time, id: last.id } }
 
 // A sale is one whole basket, and nothing else.
@@ -220,21 +180,6 @@ spec fn is_whole_basket(parts: [Transaction]) -> Bool {
     and (every at in 1..parts.size { parts[at].start == :resumes(parts[at - 1].id) })
     and parts[parts.size - 1].ending is :finished | :restarted
     and every part in parts { not part.is_post_voided }
-}
-
-spec fn has_end(sold: Sale) -> Bool { sold.parts.last() is some(last) and last.ending is :finished }
-
-spec fn has_payment(sold: Sale) -> Bool { sold.tendered.payments.size > 0 }
-
-spec fn is_carried_over(sold: Sale) -> Bool {
-  sold.parts.last() is some(last) and last.ending is :restarted and last.payments.size == 0
-}
-
-spec fn last_payment_stands(sold: Sale, history: History) -> Bool {
-  sold.parts.find_last_where(part => part.payments.size > 0) is some(paid)
-    and any at in 0..history.transactions().size {
-      history.transactions()[at] == sold.parts[paid] and not history.is_canceled_from(at)
-    }
 }
 
 spec fn changes_in(parts: [Transaction]) -> [Change] {
