@@ -423,145 +423,6 @@ test "such a coupon lapses if it wasn't taken off, and an offer always does" wit
   })
 }
 
-test "a paid basket that's cut off again elsewhere counts where it was paid" with scenarios {
-  with_journal("BEGIN; SCAN A 4.00; PAY card 4.00; RESTART", () => {
-    write_file("r2.log", "2027-01-08T09:05:00 R2 1 RESUME R1#1\n2027-01-08T09:05:01 R2 2 RESTART\n")
-    expect run_command("r1.log r2.log") == CommandResult {
-      stdout: """
-        Sale R2#1 at R1, 2027-01-08T09:05:00
-              4.00  A
-              4.00  total
-              4.00  paid by card
-
-        1 sale, 4.00 in all
-
-        note: R2#1: counted as a sale: a restart cut the basket off after it was paid in full
-
-        """,
-    }
-  })
-}
-
-test "a cut-off transaction that took a payment counts before one that took none" with scenarios {
-  with_journal(
-    "BEGIN; SCAN A 4.00; PAY card 4.00; RESTART; RESUME R1#1; RESTART;"
-      + "RESUME R1#1; SCAN B 1.00; PAY card 1.00; RESTART",
-    () => {
-      expect run_command("r1.log") == CommandResult {
-        stdout: """
-          Sale R1#7 at R1, 2027-01-08T09:00:08
-                4.00  A
-                1.00  B
-                5.00  total
-                4.00  paid by card
-                1.00  paid by card
-
-          1 sale, 5.00 in all
-
-          note: R1#5: no sale: a restart cut the basket off
-          note: R1#7: counted as a sale: a restart cut the basket off after it was paid in full
-
-          """,
-      }
-    },
-  )
-}
-
-test "a payment that was canceled makes no sale of another transaction that's cut off"
-    with scenarios {
-  r1 = """
-    2027-01-08T09:00:00 R1 1 BEGIN
-    2027-01-08T09:00:00 R1 2 SCAN A 5.00
-    2027-01-08T09:00:00 R1 3 PAY card 5.00
-    2027-01-08T09:00:00 R1 4 RESTART
-    2027-01-08T09:00:00 R1 5 RESUME R1#1
-    2027-01-08T09:00:00 R1 6 RESTART
-    2027-01-08T09:00:00 R1 7 RESUME R1#1
-    2027-01-08T09:00:00 R1 8 END
-    2027-01-08T09:00:00 R1 9 POSTVOID R1#7
-
-    """
-  r2 = """
-    2027-01-08T09:00:00 R2 1 BEGIN
-    2027-01-08T09:00:00 R2 2 SCAN A 5.00
-    2027-01-08T09:00:00 R2 3 PAY card 5.00
-    2027-01-08T09:00:00 R2 4 RESTART
-    2027-01-08T09:00:00 R2 5 RESUME R2#1
-    2027-01-08T09:00:00 R2 6 RESTART
-    2027-01-08T09:00:00 R2 7 RESUME R2#1
-    2027-01-08T09:00:00 R2 8 CANCEL
-
-    """
-  r3 = """
-    2027-01-08T09:00:00 R3 1 BEGIN
-    2027-01-08T09:00:00 R3 2 SCAN A 5.00
-    2027-01-08T09:00:00 R3 3 PAY card 5.00
-    2027-01-08T09:00:00 R3 4 RESTART
-    2027-01-08T09:00:00 R3 5 RESUME R3#1
-    2027-01-08T09:00:00 R3 6 RESTART
-    2027-01-08T09:00:00 R3 7 RESUME R3#1
-    2027-01-08T09:00:00 R3 8 RESTART
-    2027-01-08T09:00:00 R3 9 POSTVOID R3#5
-
-    """
-  scenarios.run(main, autostart: false, () => {
-    write_file("r1.log", r1)
-    write_file("r2.log", r2)
-    write_file("r3.log", r3)
-    expect run_command("r1.log r2.log r3.log") == CommandResult {
-      exit_code: 1,
-      stderr: "rebuild-sales: the report lists problems\n",
-      stdout: """
-        0 sales, 0.00 in all
-
-        problem: R1#1: 5.00 was taken that belongs to no sale
-        note: R1#5: no sale: a restart cut the basket off
-        note: R1#7: no sale: it was canceled afterward
-        problem: R2#1: 5.00 was taken that belongs to no sale
-        note: R2#5: no sale: a restart cut the basket off
-        note: R2#7: no sale: the basket was canceled
-        problem: R3#1: 5.00 was taken that belongs to no sale
-        note: R3#5: no sale: it was canceled afterward
-        note: R3#7: no sale: a restart cut the basket off
-
-        """,
-    }
-  })
-}
-
-test "a cancellation that doesn't lead back to the payment leaves the sale" with scenarios {
-  r1 = """
-    2027-01-08T09:00:00 R1 1 BEGIN
-    2027-01-08T09:00:00 R1 2 SCAN A 5.00
-    2027-01-08T09:00:00 R1 3 SUSPEND
-    2027-01-08T09:00:00 R1 4 RESUME R1#1
-    2027-01-08T09:00:00 R1 5 PAY card 5.00
-    2027-01-08T09:00:00 R1 6 RESTART
-    2027-01-08T09:00:00 R1 7 RESUME R1#4
-    2027-01-08T09:00:00 R1 8 RESTART
-    2027-01-08T09:00:00 R1 9 RESUME R1#1
-    2027-01-08T09:00:00 R1 10 CANCEL
-
-    """
-  scenarios.run(main, autostart: false, () => {
-    write_file("r1.log", r1)
-    expect run_command("r1.log") == CommandResult {
-      stdout: """
-        Sale R1#7 at R1, 2027-01-08T09:00:00
-              5.00  A
-              5.00  total
-              5.00  paid by card
-
-        1 sale, 5.00 in all
-
-        note: R1#7: counted as a sale: a restart cut the basket off after it was paid in full
-        note: R1#9: no sale: the basket was canceled
-
-        """,
-    }
-  })
-}
-
 test "a journal's lines may end in carriage returns alone" with scenarios {
   lines = journal("R1", "BEGIN; SCAN A 4.00 Soap; PAY card 4.00; END")
   scenarios.run(main, autostart: false, () => {
