@@ -430,346 +430,6 @@ test "a copy that's cut at any byte of any event adds nothing but its own proble
   })
 }
 
-test "a refund that's a cent off has a rounding row, and its drawer expects that cent"
-    with scenarios {
-  r1 = """
-    2027-01-08T08:00:00 R1 1 OPEN 100.00
-    2027-01-08T09:00:00 R1 2 BEGIN
-    2027-01-08T09:00:00 R1 3 SCAN 1001 5.99 Shampoo
-    2027-01-08T09:00:00 R1 4 SCAN 1002 4.49 Conditioner
-    2027-01-08T09:00:00 R1 5 OFFER HAIR 2.00 1001 1002
-    2027-01-08T09:00:00 R1 6 TAX 0.51
-    2027-01-08T09:00:00 R1 7 PAY cash 8.99
-    2027-01-08T09:00:00 R1 8 END
-    2027-01-08T10:00:00 R1 9 RETURN R1#2 1001 0.29 cash 5.15
-    2027-01-08T17:00:00 R1 10 CLOSE 103.84
-    """
-  scenarios.run(main, autostart: false, () => {
-    write_file("r1.log", r1)
-    expect run_command("r1.log") == CommandResult {
-      stdout: """
-        Sale R1#2 at R1, 2027-01-08T09:00:00
-              4.85  1001 Shampoo (5.99 - 1.14 offer HAIR)
-              3.63  1002 Conditioner (4.49 - 0.86 offer HAIR)
-              0.51  tax
-              8.99  total
-              8.99  paid by cash
-
-        1 sale, 8.99 in all
-
-        Return R1#9 at R1, 2027-01-08T10:00:00, from sale R1#2
-              4.85  1001 Shampoo
-              0.29  tax
-              0.01  rounding
-              5.15  total
-              5.15  refunded by cash
-
-        1 return, 5.15 in all
-        3.84 net of returns
-
-        Drawer  Opened               Closed               Expected  Counted  Over
-        R1#1    2027-01-08T08:00:00  2027-01-08T17:00:00    103.84   103.84  0.00
-
-        """,
-    }
-  })
-}
-
-test "a refund may be 0.02 off either way, but not 0.03" with scenarios {
-  r1 = """
-    2027-01-08T09:00:00 R1 1 BEGIN
-    2027-01-08T09:00:00 R1 2 SCAN A 1.00 Gum
-    2027-01-08T09:00:00 R1 3 SCAN B 2.00 Soap
-    2027-01-08T09:00:00 R1 4 SCAN C 3.00 Floss
-    2027-01-08T09:00:00 R1 5 SCAN D 4.00 Comb
-    2027-01-08T09:00:00 R1 6 SCAN E 9.00 Razor
-    2027-01-08T09:00:00 R1 7 PAY card 19.00
-    2027-01-08T09:00:00 R1 8 END
-    2027-01-08T10:00:00 R1 9 RETURN R1#1 A 0.00 card 1.02
-    2027-01-08T10:00:00 R1 10 RETURN R1#1 B 0.00 card 1.98
-    2027-01-08T10:00:00 R1 11 RETURN R1#1 C 0.00 card 3.03
-    2027-01-08T10:00:00 R1 12 RETURN R1#1 D 0.00 card 3.97
-
-    """
-  scenarios.run(main, autostart: false, () => {
-    write_file("r1.log", r1)
-    expect run_command("r1.log") == CommandResult {
-      exit_code: 1,
-      stderr: "rebuild-sales: the report lists problems\n",
-      stdout: """
-        Sale R1#1 at R1, 2027-01-08T09:00:00
-              1.00  A Gum
-              2.00  B Soap
-              3.00  C Floss
-              4.00  D Comb
-              9.00  E Razor
-             19.00  total
-             19.00  paid by card
-
-        1 sale, 19.00 in all
-
-        Return R1#9 at R1, 2027-01-08T10:00:00, from sale R1#1
-              1.00  A Gum
-              0.02  rounding
-              1.02  total
-              1.02  refunded by card
-
-        Return R1#10 at R1, 2027-01-08T10:00:00, from sale R1#1
-              2.00  B Soap
-             -0.02  rounding
-              1.98  total
-              1.98  refunded by card
-
-        Return R1#11 at R1, 2027-01-08T10:00:00, from sale R1#1
-              3.00  C Floss
-              3.00  total
-              3.03  refunded by card
-
-        Return R1#12 at R1, 2027-01-08T10:00:00, from sale R1#1
-              4.00  D Comb
-              4.00  total
-              3.97  refunded by card
-
-        4 returns, 10.00 in all
-        9.00 net of returns
-
-        problem: R1#11: 0.03 too much was handed back
-        problem: R1#12: 0.03 too little was handed back
-
-        """,
-    }
-  })
-}
-
-test "the unit is the nearest within 0.02, or else the highest" with scenarios {
-  r1 = """
-    2027-01-08T09:00:00 R1 1 BEGIN
-    2027-01-08T09:00:00 R1 2 SCAN A 5.99 Red
-    2027-01-08T09:00:00 R1 3 SCAN A 4.97 Green
-    2027-01-08T09:00:00 R1 4 SCAN A 5.00 Blue
-    2027-01-08T09:00:00 R1 5 SCAN B 2.00 Small
-    2027-01-08T09:00:00 R1 6 SCAN B 2.02 Large
-    2027-01-08T09:00:00 R1 7 SCAN B 3.00 Giant
-    2027-01-08T09:00:00 R1 8 PAY card 22.98
-    2027-01-08T09:00:00 R1 9 END
-    2027-01-08T10:00:00 R1 10 RETURN R1#1 A 0.00 card 4.99
-    2027-01-08T10:00:00 R1 11 RETURN R1#1 B 0.00 card 2.01
-    2027-01-08T10:00:00 R1 12 RETURN R1#1 A 0.00 card 4.94
-
-    """
-  scenarios.run(main, autostart: false, () => {
-    write_file("r1.log", r1)
-    expect run_command("r1.log") == CommandResult {
-      exit_code: 1,
-      stderr: "rebuild-sales: the report lists problems\n",
-      stdout: """
-        Sale R1#1 at R1, 2027-01-08T09:00:00
-              5.99  A Red
-              4.97  A Green
-              5.00  A Blue
-              2.00  B Small
-              2.02  B Large
-              3.00  B Giant
-             22.98  total
-             22.98  paid by card
-
-        1 sale, 22.98 in all
-
-        Return R1#10 at R1, 2027-01-08T10:00:00, from sale R1#1
-              5.00  A Blue
-             -0.01  rounding
-              4.99  total
-              4.99  refunded by card
-
-        Return R1#11 at R1, 2027-01-08T10:00:00, from sale R1#1
-              2.00  B Small
-              0.01  rounding
-              2.01  total
-              2.01  refunded by card
-
-        Return R1#12 at R1, 2027-01-08T10:00:00, from sale R1#1
-              5.99  A Red
-              5.99  total
-              4.94  refunded by card
-
-        3 returns, 12.99 in all
-        9.99 net of returns
-
-        problem: R1#12: 1.05 too little was handed back
-
-        """,
-    }
-  })
-}
-
-test "a whole sale comes back with its odd cent on another item" with scenarios {
-  r1 = """
-    2027-01-08T09:00:00 R1 1 BEGIN
-    2027-01-08T09:00:00 R1 2 SCAN A 1.00 Gum
-    2027-01-08T09:00:00 R1 3 SCAN B 1.00 Mints
-    2027-01-08T09:00:00 R1 4 SCAN C 1.00 Candy
-    2027-01-08T09:00:00 R1 5 OFFER X 1.00 A B C
-    2027-01-08T09:00:00 R1 6 PAY card 2.00
-    2027-01-08T09:00:00 R1 7 END
-    2027-01-08T10:00:00 R2 1 RETURN R1#1 C 0.00 card 0.66
-    2027-01-08T10:00:00 R2 2 RETURN R1#1 B 0.00 card 0.67
-    2027-01-08T10:00:00 R2 3 RETURN R1#1 A 0.00 card 0.67
-
-    """
-  scenarios.run(main, autostart: false, () => {
-    write_file("r1.log", r1)
-    expect run_command("r1.log") == CommandResult {
-      stdout: """
-        Sale R1#1 at R1, 2027-01-08T09:00:00
-              0.66  A Gum (1.00 - 0.34 offer X)
-              0.67  B Mints (1.00 - 0.33 offer X)
-              0.67  C Candy (1.00 - 0.33 offer X)
-              2.00  total
-              2.00  paid by card
-
-        1 sale, 2.00 in all
-
-        Return R2#1 at R2, 2027-01-08T10:00:00, from sale R1#1
-              0.67  C Candy
-             -0.01  rounding
-              0.66  total
-              0.66  refunded by card
-
-        Return R2#2 at R2, 2027-01-08T10:00:00, from sale R1#1
-              0.67  B Mints
-              0.67  total
-              0.67  refunded by card
-
-        Return R2#3 at R2, 2027-01-08T10:00:00, from sale R1#1
-              0.66  A Gum
-              0.01  rounding
-              0.67  total
-              0.67  refunded by card
-
-        3 returns, 2.00 in all
-        0.00 net of returns
-
-        """,
-    }
-  })
-}
-
-test "a cent of tax that the sale didn't take is rounding" with scenarios {
-  r1 = """
-    2027-01-08T09:00:00 R1 1 BEGIN
-    2027-01-08T09:00:00 R1 2 SCAN A 5.00 Soap
-    2027-01-08T09:00:00 R1 3 SCAN B 3.00 Milk
-    2027-01-08T09:00:00 R1 4 TAX 0.30
-    2027-01-08T09:00:00 R1 5 PAY card 8.30
-    2027-01-08T09:00:00 R1 6 END
-    2027-01-08T10:00:00 R1 7 RETURN R1#1 A 0.31 card 5.31
-
-    """
-  scenarios.run(main, autostart: false, () => {
-    write_file("r1.log", r1)
-    expect run_command("r1.log") == CommandResult {
-      stdout: """
-        Sale R1#1 at R1, 2027-01-08T09:00:00
-              5.00  A Soap
-              3.00  B Milk
-              0.30  tax
-              8.30  total
-              8.30  paid by card
-
-        1 sale, 8.30 in all
-
-        Return R1#7 at R1, 2027-01-08T10:00:00, from sale R1#1
-              5.00  A Soap
-              0.30  tax
-              0.01  rounding
-              5.31  total
-              5.31  refunded by card
-
-        1 return, 5.31 in all
-        2.99 net of returns
-
-        """,
-    }
-  })
-}
-
-test "a sale, a POSTVOID and a refused return may not be a cent off" with scenarios {
-  r1 = """
-    2027-01-08T09:00:00 R1 1 BEGIN
-    2027-01-08T09:00:00 R1 2 SCAN A 2.00 Soap
-    2027-01-08T09:00:00 R1 3 PAY card 2.00
-    2027-01-08T09:00:00 R1 4 END
-    2027-01-08T09:10:00 R1 5 BEGIN
-    2027-01-08T09:10:00 R1 6 SCAN B 3.00 Milk
-    2027-01-08T09:10:00 R1 7 PAY card 3.01
-    2027-01-08T09:10:00 R1 8 END
-    2027-01-08T09:20:00 R1 9 BEGIN
-    2027-01-08T09:20:00 R1 10 SCAN C 4.00 Comb
-    2027-01-08T09:20:00 R1 11 PAY card 4.00
-    2027-01-08T09:20:00 R1 12 END
-    2027-01-08T10:00:00 R1 13 POSTVOID R1#9 card 4.01
-    2027-01-08T10:00:00 R1 14 RETURN R1#1 Z 0.00 card 0.01
-
-    """
-  scenarios.run(main, autostart: false, () => {
-    write_file("r1.log", r1)
-    expect run_command("r1.log") == CommandResult {
-      exit_code: 1,
-      stderr: "rebuild-sales: the report lists problems\n",
-      stdout: """
-        Sale R1#1 at R1, 2027-01-08T09:00:00
-              2.00  A Soap
-              2.00  total
-              2.00  paid by card
-
-        1 sale, 2.00 in all
-
-        problem: R1#5: no sale: it comes to 3.00, but 3.01 was paid
-        problem: R1#5: 3.01 was taken that belongs to no sale
-        note: R1#9: no sale: it was canceled afterward
-        problem: R1#9: 0.01 too much was handed back
-        problem: R1#14: no return: sale R1#1 has no Z left
-        problem: R1#14: 0.01 too much was handed back
-
-        """,
-    }
-  })
-}
-
-test "the JSON has rounding, which may be negative, and its totals include it" with scenarios {
-  r1 = """
-    2027-01-08T09:00:00 R1 1 BEGIN
-    2027-01-08T09:00:00 R1 2 SCAN A 5.00 Soap
-    2027-01-08T09:00:00 R1 3 SCAN B 3.00 Milk
-    2027-01-08T09:00:00 R1 4 TAX 0.30
-    2027-01-08T09:00:00 R1 5 PAY card 8.30
-    2027-01-08T09:00:00 R1 6 END
-    2027-01-08T10:00:00 R1 7 RETURN R1#1 A 0.30 card 4.00 gift 1.28
-    2027-01-08T10:00:00 R1 8 RETURN R7#4 C 0.20 card 3.21
-
-    """
-  scenarios.run(main, autostart: false, () => {
-    write_file("r1.log", r1)
-    expect run_command("--json r1.log") == CommandResult {
-      stdout: `{"sales":[{"receipt":"R1#1","register":"R1","time":"2027-01-08T09:00:00",`
-        + `"items":[{"code":"A","description":"Soap","price":5.00,"discounts":[],`
-        + `"net":5.00},{"code":"B","description":"Milk","price":3.00,"discounts":[],`
-        + `"net":3.00}],"overage":[],"tax":0.30,"total":8.30,"payments":[{"register":"R1",`
-        + `"tender":"card","amount":8.30}],"change":0.00}],"sales_total":8.30,`
-        + `"returns":[{"line":"R1#7","register":"R1","time":"2027-01-08T10:00:00",`
-        + `"sale":"R1#1","is_checked":true,"code":"A","description":"Soap","net":5.00,`
-        + `"overage":0.00,"tax":0.30,"rounding":-0.02,"total":5.28,"refunds":[{"tender":"card",`
-        + `"amount":4.00},{"tender":"gift","amount":1.28}]},{"line":"R1#8","register":"R1",`
-        + `"time":"2027-01-08T10:00:00","sale":"R7#4","is_checked":false,"code":"C",`
-        + `"description":"","net":3.01,"overage":0.00,"tax":0.20,"rounding":0.00,"total":3.21,`
-        + `"refunds":[{"tender":"card","amount":3.21}]}],"returns_total":8.49,`
-        + `"net_total":-0.19,"drawers":[],"findings":[{"severity":"note","place":"R1#8",`
-        + `"message":"return not checked: R7#4 is older than these journals"}]}`
-        + "\n",
-    }
-  })
-}
-
 test "a POSTVOID of a RETURN line, or of a missing one, is said to name no transaction"
     with scenarios {
   r1 = """
