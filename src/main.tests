@@ -1,6 +1,6 @@
 // These tests run the real main on a simulated machine.
-import random
 import server/scenarios { CommandResult, run_command, start_command, write_file }
+import ./command/samples { discounted_sale, every_event }
 import ./helpers { journal }
 
 fn with_journal(events: Str, scene: fn()) {
@@ -9,10 +9,6 @@ fn with_journal(events: Str, scene: fn()) {
     scene()
   })
 }
-
-const discounted_sale =
-  "OPEN 50.00; BEGIN; SCAN A 3.00 Soap; SCAN B 1.00; OFFER X 1.00 A B; COUPON C 0.25 A;"
-    + "TAX 0.20; PAY gift 1.00; PAY cash 5.00; CHANGE 3.05; END; CLOSE 51.90"
 
 test "a sale is printed like a receipt, once, however often its journal is named" with scenarios {
   with_journal(discounted_sale, () => {
@@ -169,143 +165,6 @@ test "the JSON gives the sale and each payment its own register, and marks a dra
   })
 }
 
-test "a journal's lines may end in carriage returns alone" with scenarios {
-  lines = journal("R1", "BEGIN; SCAN A 4.00 Soap; PAY card 4.00; END")
-  scenarios.run(main, autostart: false, () => {
-    write_file("r1.log", "# Register 1\n{lines}".replace("\n", "\r"))
-    expect run_command("r1.log") == CommandResult {
-      stdout: """
-        Sale R1#1 at R1, 2027-01-08T09:00:03
-              4.00  A Soap
-              4.00  total
-              4.00  paid by card
-
-        1 sale, 4.00 in all
-
-        """,
-    }
-  })
-}
-
-test "a journal whose lines end in CR is still read once an LF is added" with scenarios {
-  r1 = """
-    # Register 1
-    2027-01-08T09:00:00 R1 1 BEGIN
-    2027-01-08T09:00:00 R1 2 SCAN A 5.00 Soap
-    2027-01-08T09:00:00 R1 3 PAY card 5.00
-    2027-01-08T09:00:00 R1 4 END
-    # Checked
-
-    """
-  r2 = """
-    2027-01-08T09:00:00 R2 1 TRAINING NOSALE
-    2027-01-08T09:00:00 R2 2 BEGIN
-    2027-01-08T09:00:00 R2 3 SCAN B 3.00 Milk
-    2027-01-08T09:00:00 R2 4 PAY card 3.00
-    2027-01-08T09:00:00 R2 5 END
-
-    """
-  scenarios.run(main, autostart: false, () => {
-    write_file("r1.log", r1.trim_end().replace("\n", "\r") + "\n")
-    write_file("r2.log", r2.replace("\n", "\r") + "\n")
-    expect run_command("r1.log r2.log") == CommandResult {
-      stdout: """
-        Sale R1#1 at R1, 2027-01-08T09:00:00
-              5.00  A Soap
-              5.00  total
-              5.00  paid by card
-
-        Sale R2#2 at R2, 2027-01-08T09:00:00
-              3.00  B Milk
-              3.00  total
-              3.00  paid by card
-
-        2 sales, 8.00 in all
-
-        """,
-    }
-  })
-}
-
-type Line = comment | blank | unreadable | training | sale
-type Lines = List<Line> where it.size <= 8
-
-const endings: List<Text> = ["\n", "\r\n", "\r"]
-
-fn text_of(lines: Lines) -> Text {
-  var text = ""
-  for at, line in lines {
-    text.add(match line {
-      :comment => "# A comment\n"
-      :blank => "\n"
-      :unreadable => "2027-01-08T09:0\n"
-      :training => journal("R{at}", "TRAINING NOSALE")
-      :sale => journal("R{at}", discounted_sale)
-    })
-  }
-
-  text
-}
-
-test "the report is the same however a journal's lines end" (lines: Lines) with scenarios {
-  text = text_of(lines)
-  scenarios.run(main, autostart: false, () => {
-    write_file("r1.log", text)
-    expected = run_command("r1.log")
-    for ending in endings {
-      for contents in [text, "\u{feff}{text}", text.trim_suffix("\n")] {
-        write_file("r1.log", contents.replace("\n", ending))
-        expect run_command("r1.log") == expected
-      }
-    }
-  })
-}
-
-test "the report is the same however the endings are mixed" (lines: Lines, seed: u64)
-    with scenarios {
-  text = text_of(lines)
-  var rng = random.new(seed), mixed = ""
-  for line in text.lines() {
-    // Straight after a CR, an LF would be part of that ending.
-    first = if line.is_empty() and mixed.ends_with("\r") { 1 } else { 0 }
-    mixed.add("{line}{endings[first + rng.below(endings.size - first)]}")
-  }
-
-  scenarios.run(main, autostart: false, () => {
-    write_file("r1.log", text)
-    expected = run_command("r1.log")
-    write_file("r1.log", mixed)
-    expect run_command("r1.log") == expected
-  })
-}
-
-// The padding puts an ending's first byte at every even offset, and then at every odd one.
-test "each ending counts once, wherever it falls in a long file" with scenarios {
-  ending = each("\n", "\r\n", "\r")
-  scenarios.run(main, autostart: false, () => {
-    write_file("r1.log", "# {"-".repeat(each(100_000, 100_001))}{ending.repeat(100_000)}?\n")
-    expect run_command("r1.log").stdout.contains("\nproblem: r1.log:100001: ")
-  })
-}
-
-test "a carriage return ends a line even in a file that has a line feed" with scenarios {
-  sale = journal("R1", discounted_sale).replace("\n", "\r")
-  with_journal(discounted_sale, () => {
-    write_file(
-      "cr.log",
-      each("# R1\r{sale}\n", "\n# R1\r{sale}", "# {"-".repeat(100_000)}\r{sale}\n"),
-    )
-    expect run_command("cr.log") == run_command("r1.log")
-  })
-}
-
-test "a carriage return ends a line even within a description" with scenarios {
-  with_journal("BEGIN; SCAN A 4.00 Hand\rsoap; PAY card 4.00; END", () => {
-    stdout = run_command("r1.log").stdout
-    expect stdout.contains(" 4.00  A Hand\n") and stdout.contains("\nproblem: r1.log:3: ")
-  })
-}
-
 test "a last line with no ending is a problem if more could have followed" with scenarios {
   r1 = """
     2027-01-08T09:00:00 R1 1 OPEN 100.00
@@ -405,15 +264,6 @@ test "a line that's cut short gives way to a whole copy" with scenarios {
     }
   })
 }
-
-// Every event, with and without the fields that it may leave out.
-const every_event =
-  "OPEN 50.00; BEGIN; SCAN A1 3.00 Caf\u{e9} soap; SCAN B1 1.00; SCAN B1 1.00; VOID B1 1.00;"
-    + "OFFER X1 1.00 A1 B1; COUPON C1 0.25 A1; COUPON C2 0.50; VOIDCOUPON C2; SUSPEND; RESUME R1#02;"
-    + "TAX 0.20; PAY cash 5.00; CHANGE 2.05; END; RETURN R1#12 B1 0.00 cash 0.70 card 0.03;"
-    + "BEGIN; PAY cash 2.00; CANCEL cash 1.00 card 1.00; BEGIN; PAY cash 2.00; RESTART;"
-    + "POSTVOID R1#21 cash 1.00 card 1.00; PAIDIN 1.00 found; PAIDOUT 2.00 window cleaner; NOSALE;"
-    + "DROP 10.00; TRAINING SCAN A1 3.00; CLOSE 40.25; OPEN 10.00; CLOSE"
 
 test "a copy that's cut at any byte of any event adds nothing but its own problem" with scenarios {
   lines = journal("R1", every_event).lines()
