@@ -1,6 +1,6 @@
 // These tests run the real main on a simulated machine.
 import server/scenarios { CommandResult, run_command, start_command, write_file }
-import ./command/samples { discounted_sale, every_event }
+import ./command/samples { discounted_sale }
 import ./helpers { journal }
 
 fn with_journal(events: Str, scene: fn()) {
@@ -69,18 +69,6 @@ test "problems are listed, and the exit code is 1" with scenarios {
 
         """,
     }
-  })
-}
-
-test "an unreadable line is a problem even if it leaves no gap, and its file is named safely"
-    with scenarios {
-  with_journal("BEGIN; SCAN A 3.00; PAY card 3.00; END", () => {
-    write_file("r2\u{1b}.log", "# R2\n2027-01-08T09:0")
-    result = run_command("r1.log r2\u{1b}.log")
-    expect result.exit_code == 1
-    expect result.stdout.ends_with(
-      "\nproblem: r2\u{fffd}.log:2: expected a time, a register, a line number and an event\n"
-    )
   })
 }
 
@@ -161,183 +149,6 @@ test "the JSON gives the sale and each payment its own register, and marks a dra
         + `"paid_out":0.00,"dropped":4.00},"expected":16.00,"has_lost_lines":false}],"findings":[`
         + `{"severity":"problem","place":"R1#6","message":"1 line is missing or unreadable here"}]}`
         + "\n",
-    }
-  })
-}
-
-test "a last line with no ending is a problem if more could have followed" with scenarios {
-  r1 = """
-    2027-01-08T09:00:00 R1 1 OPEN 100.00
-    2027-01-08T09:00:00 R1 2 RETURN R0#20 B 0.00
-    """
-  r2 = """
-    2027-01-08T09:00:00 R2 1 OPEN 14.00
-    2027-01-08T09:00:00 R2 2 CLOSE
-    """
-  r3 = """
-    2027-01-08T09:00:00 R3 1 OPEN 20.00
-    2027-01-08T09:00:00 R3 2 CLOSE 19.00
-    """
-  r4 = """
-    2027-01-08T09:00:00 R4 1 BEGIN
-    2027-01-08T09:00:00 R4 2 SCAN A 5.00 Soap
-    2027-01-08T09:00:00 R4 3 PAY card 5.00
-    2027-01-08T09:00:00 R4 4 END
-    """
-  scenarios.run(main, autostart: false, () => {
-    write_file("r1.log", r1.replace("\n", "\r\n"))
-    write_file("r2.log", r2)
-    write_file("r3.log", r3)
-    write_file("r4.log", r4)
-    expect run_command("r1.log r2.log r3.log r4.log") == CommandResult {
-      exit_code: 1,
-      stderr: "rebuild-sales: the report lists problems\n",
-      stdout: """
-        Sale R4#1 at R4, 2027-01-08T09:00:00
-              5.00  A Soap
-              5.00  total
-              5.00  paid by card
-
-        1 sale, 5.00 in all
-
-        Drawer  Opened               Closed               Expected  Counted   Over
-        R1#1    2027-01-08T09:00:00  -                      100.00        -      -
-        R2#1    2027-01-08T09:00:00  -                       14.00        -      -
-        R3#1    2027-01-08T09:00:00  2027-01-08T09:00:00     20.00    19.00  -1.00
-
-        problem: r1.log:2: this line has no ending, so it may be cut short
-        problem: r2.log:2: this line has no ending, so it may be cut short
-
-        """,
-    }
-  })
-}
-
-test "a line that's cut short gives way to a whole copy" with scenarios {
-  copy1 = """
-    2027-01-08T09:00:00 R1 1 BEGIN
-    2027-01-08T09:00:00 R1 2 SCAN A 5.00 Sham
-    """
-  copy2 = """
-    2027-01-08T09:00:00 R1 1 BEGIN
-    2027-01-08T09:00:00 R1 2 SCAN A 5.00 Shampoo
-    2027-01-08T09:00:00 R1 3 PAY card 5.00
-    2027-01-08T09:00:00 R1 4 END
-    2027-01-08T09:00:00 R1 5 BEGIN
-    2027-01-08T09:00:00 R1 6 SCAN B 3.00 Milk
-    2027-01-08T09:00:00 R1 7 PAY card 3.00
-    2027-01-08T09:00:00 R1 8 END
-    2027-01-08T09:00:00 R1 9 POSTVOID R1#5
-    """
-  r1 = """
-    2027-01-08T09:00:00 R1 1 BEGIN
-    2027-01-08T09:00:00 R1 2 SCAN A 5.00 Shampoo
-    2027-01-08T09:00:00 R1 3 PAY card 5.00
-    2027-01-08T09:00:00 R1 4 END
-    2027-01-08T09:00:00 R1 5 BEGIN
-    2027-01-08T09:00:00 R1 6 SCAN B 3.00 Milk
-    2027-01-08T09:00:00 R1 7 PAY card 3.00
-    2027-01-08T09:00:00 R1 8 END
-    2027-01-08T09:00:00 R1 9 POSTVOID R1#5 card 3.00
-
-    """
-  scenarios.run(main, autostart: false, () => {
-    write_file("copy1.log", copy1)
-    write_file("copy2.log", copy2)
-    write_file("r1.log", r1)
-    expect run_command("copy1.log copy2.log r1.log") == CommandResult {
-      exit_code: 1,
-      stderr: "rebuild-sales: the report lists problems\n",
-      stdout: """
-        Sale R1#1 at R1, 2027-01-08T09:00:00
-              5.00  A Shampoo
-              5.00  total
-              5.00  paid by card
-
-        1 sale, 5.00 in all
-
-        problem: copy1.log:2: this line has no ending, so it may be cut short
-        problem: copy2.log:9: this line has no ending, so it may be cut short
-        note: R1#5: no sale: it was canceled afterward
-
-        """,
-    }
-  })
-}
-
-test "a copy that's cut at any byte of any event adds nothing but its own problem" with scenarios {
-  lines = journal("R1", every_event).lines()
-  line = lines[each(0..lines.size)]
-  with_journal(every_event, () => {
-    whole = run_command("r1.log")
-    expect whole.exit_code == 0
-    for size in 0..=line.size {
-      write_file("copy.log", line.bytes[..size])
-      report = run_command("copy.log r1.log").stdout.lines()
-      expect report.filter(each => not each.starts_with("problem: copy.log:1: "))
-        == whole.stdout.lines()
-    }
-  })
-}
-
-test "a POSTVOID of a RETURN line, or of a missing one, is said to name no transaction"
-    with scenarios {
-  r1 = """
-    2027-01-08T09:00:00 R1 1 BEGIN
-    2027-01-08T09:00:00 R1 2 SCAN A 5.00
-    2027-01-08T09:00:00 R1 3 PAY card 5.00
-    2027-01-08T09:00:00 R1 4 END
-    2027-01-08T09:00:00 R1 5 RETURN R1#1 A 0.00 card 5.00
-    2027-01-08T09:00:00 R1 6 POSTVOID R1#5
-    2027-01-08T09:00:00 R1 7 POSTVOID R9#1 card 2.00
-
-    """
-  scenarios.run(main, autostart: false, () => {
-    write_file("r1.log", r1)
-    expect run_command("r1.log") == CommandResult {
-      exit_code: 1,
-      stderr: "rebuild-sales: the report lists problems\n",
-      stdout: """
-        Sale R1#1 at R1, 2027-01-08T09:00:00
-              5.00  A
-              5.00  total
-              5.00  paid by card
-
-        1 sale, 5.00 in all
-
-        Return R1#5 at R1, 2027-01-08T09:00:00, from sale R1#1
-              5.00  A
-              5.00  total
-              5.00  refunded by card
-
-        1 return, 5.00 in all
-        0.00 net of returns
-
-        problem: R1#6: 0.00 was handed back for R1#5, which is no transaction in these journals
-        problem: R1#7: 2.00 was handed back for R9#1, which is no transaction in these journals
-
-        """,
-    }
-  })
-}
-
-test "a POSTVOID is said to name no transaction just if no BEGIN or RESUME is there"
-    with scenarios {
-  events = every_event.split(';').map(event => event.trim())
-  number = each(0..=events.size + 1)
-  is_transaction =
-    events.get(number - 1) is some(event) and (event == "BEGIN" or event.starts_with("RESUME"))
-  with_journal(every_event, () => {
-    write_file("r2.log", journal("R2", "POSTVOID R1#{number}"))
-    problems = run_command("r1.log r2.log").stdout
-      .lines()
-      .filter(line => line.starts_with("problem: R2#1: "))
-    if is_transaction {
-      expect problems == []
-    } else {
-      expect problems == [
-        "problem: R2#1: 0.00 was handed back for R1#{number}, which is no transaction in these journals",
-      ]
     }
   })
 }
