@@ -38,11 +38,14 @@ fn clock_text(seconds: Int) -> Text {
   "{(seconds / 3600).zero_pad(2)}:{(seconds / 60 % 60).zero_pad(2)}:{(seconds % 60).zero_pad(2)}"
 }
 
-pub fn books_of(text: Str) -> Books {
+// Reads these lines as the file test.log.
+pub fn collector_of(lines: [Str]) -> Collector {
   var collector = Collector()
-  for index, line in text.lines() {
+  for index, line in lines {
     collector.add_line("test.log", index + 1, line, has_ending: true)
   }
 
-  books.rebuild(collector)
+  collector
 }
+
+pub fn books_of(text: Str) -> Books { books.rebuild(collector_of(text.lines())) }

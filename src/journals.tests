@@ -1,11 +1,4 @@
-fn collector_of(lines: [Str]) -> Collector {
-  var collector = Collector()
-  for index, line in lines {
-    collector.add_line("a.log", index + 1, line, has_ending: true)
-  }
-
-  collector
-}
+import ./helpers { collector_of }
 
 // Returns a word for each entry, and then the findings.
 fn outline(lines: [Str]) -> (Text, List<Text>) {
@@ -59,12 +52,12 @@ test "a gap in the numbers is marked, however large" {
 
 test "blank lines and comments are skipped, and other lines are reported" {
   expect collector_of(["", "  # a comment", "2027-01-08T09:0"]).unreadable
-    == [UnreadableLine { file: "a.log", line_number: 3, reason: :too_short }]
+    == [UnreadableLine { file: "test.log", line_number: 3, reason: :too_short }]
 }
 
 test "a description needn't be UTF-8" {
   var collector = Collector()
   line = concat(["2027-01-08T09:00:00 R1 1 SCAN 1 1.00 Caf", [u8(0xe9)]])
-  collector.add_line("a.log", 1, line, has_ending: true)
+  collector.add_line("test.log", 1, line, has_ending: true)
   expect collector.unreadable.is_empty()
 }

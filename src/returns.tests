@@ -204,8 +204,8 @@ test "an unchecked return's total is all that was handed back, however often it'
   expect not books.returns.any(made => made.is_checked()) and not books.has_problems()
 }
 
-// A plain version of what's due, from the ticket's words. It counts in cents, and looks again at
-// all the earlier returns for each line.
+// A plain version of what's due, from the rules in README.md and NOTES.md. It counts in cents, and
+// looks again at all the earlier returns for each line.
 data Asked { second: Int, register: Int, receipt: Text, code: Text, tax: Int, refunded: Int }
 data Due { receipt: Text, unit: Int, net: Int, overage: Int, tax: Int, rounding: Int, total: Int }
 
