@@ -17,9 +17,11 @@ pub type PricedItem {
   claim 0 <= @net <= @item.price
   claim every share in @shares { share.amount > 0 }
 
+type Excess = Usd where it > 0
+
 // What's left of a discount once its units are at 0.00, or all of a coupon that has none. It comes
 // off the total, and off no item.
-pub data Overage { kind: DiscountKind, code: Text, amount: Shortfall }
+pub data Overage { kind: DiscountKind, code: Text, amount: Excess }
 
 // The overage is in the order of spreading, and any stray coupons come last.
 pub data Pricing { items: List<PricedItem>, overage: List<Overage> }
@@ -106,6 +108,117 @@ fn spread_in_order(items: [Item], discounts: [Discount]) -> Pricing {
   }
 
   Pricing { items: priced, overage }
+}
+
+// Takes a discount off its items, in proportion to what's left to pay on each, and returns the part
+// that doesn't fit. It lapses if they have all been voided.
+fn spread(edit items: List<PricedItem>, discount: Discount, turn: Size, is_earner: [Bool]) -> Usd {
+  proved require marks_earners(is_earner, items.map(priced => priced.item), discount)
+  claim items.size == old items.size
+  claim every at in 0..items.size { items[at].item == (old items)[at].item }
+
+  // Only an item that the discount names is touched, and the shares add up to the cent.
+  claim every at in 0..items.size {
+    covers(discount, items[at].item) or items[at] == (old items)[at]
+  }
+
+  spec taken = worth(discount, (old items).map(priced => priced.item)) - result
+  claim result >= 0
+    and items.sum(priced => priced.net) == (old items).sum(priced => priced.net) - taken
+
+  // Some is left only if its units are all at 0.00.
+  claim if result > 0 {
+    every at in 0..items.size {
+      if is_earner[at] { items[at].net == 0 }
+    }
+  }
+
+  // What comes off is recorded under the discount's own kind and code.
+  claim every kind: DiscountKind, code: Text {
+    carried(items, kind, code)
+      == carried(old items, kind, code)
+        + (if discount.kind == kind and discount.code == code { taken } else { 0 })
+  }
+
+  claim every at in 0..items.size {
+    every share in items[at].shares {
+      (old items)[at].shares.has(share)
+        or (share.turn == turn and is_share_of(share, items[at].item, discount))
+    }
+  }
+
+  if discount.amount == 0 or not is_earner.has(true) { return 0 }
+
+  weights = cents_left(items, is_earner)
+  fitting = min(Usd(discount.amount), Usd.units(weights.sum()))
+  if fitting == 0 { return discount.amount }
+  amounts = fitting.split_by_weights(weights) else panic("an earner has a price")
+
+  for at, amount in amounts {
+    invariant every kind: DiscountKind, code: Text {
+      carried(items, kind, code)
+        == carried(old items, kind, code)
+          + (if discount.kind == kind and discount.code == code { amounts[..at].sum() } else { 0 })
+    }
+
+    if amount == 0 { continue }
+    items[at].take_off(Share { kind: discount.kind, code: discount.code, amount, turn })
+  }
+
+  discount.amount - fitting
+}
+
+// What's left to pay on each item that's marked, and 0 for the others.
+fn cents_left(items: [PricedItem], is_marked: [Bool]) -> List<Int> {
+  List.filled_by(items.size, at => if is_marked[at] { items[at].net.units } else { 0 })
+}
+
+fn positions_of(is_marked: [Bool]) -> List<Size> {
+  claim every at in result { at < is_marked.size and is_marked[at] }
+
+  var positions = List<Size>()
+  for at in 0..is_marked.size {
+    if is_marked[at] { positions.push(at) }
+  }
+
+  positions
+}
+
+// Picks a different unit for each code that the discount names. Of units with the same code, it
+// picks the one with the most left to pay, so that two coupons for two units go on one each.
+fn find_earners(items: [PricedItem], discount: Discount) -> List<Bool> {
+  claim marks_earners(result, items.map(priced => priced.item), discount)
+
+  var is_earner = List.filled(items.size, discount.earned_by.is_empty())
+  for code in discount.earned_by {
+    if dearest_unpicked(items, is_earner, code) is some(at) { is_earner[at] = true }
+  }
+
+  is_earner
+}
+
+fn dearest_unpicked(items: [PricedItem], is_picked: [Bool], code: Str) -> Size? {
+  require is_picked.size == items.size
+  claim if result is some(at) { at < items.size and items[at].item.code == code }
+  claim if result is none {
+    every at in 0..items.size { is_picked[at] or items[at].item.code != code }
+  }
+
+  var dearest: Size? = none
+  for at, priced in items {
+    if is_picked[at] or priced.item.code != code { continue }
+    if dearest is some(best) and items[best].net >= priced.net { continue }
+    dearest = at
+  }
+
+  dearest
+}
+
+fn PricedItem.take_off(edit self, take share: Share) {
+  proved require 0 < share.amount <= @net
+
+  @net -= share.amount
+  @shares.push(share)
 }
 
 // The items and the overage carry each of these discounts once and in full, and nothing else. The
@@ -204,80 +317,6 @@ spec fn are_earners(earners: [List<Size>], items: [Item], discounts: [Discount])
   }
 }
 
-// Takes a discount off its items, in proportion to what's left to pay on each, and returns the part
-// that doesn't fit. It lapses if they have all been voided.
-fn spread(edit items: List<PricedItem>, discount: Discount, turn: Size, is_earner: [Bool]) -> Usd {
-  proved require marks_earners(is_earner, items.map(priced => priced.item), discount)
-  claim items.size == old items.size
-  claim every at in 0..items.size { items[at].item == (old items)[at].item }
-
-  // Only an item that the discount names is touched, and the shares add up to the cent.
-  claim every at in 0..items.size {
-    covers(discount, items[at].item) or items[at] == (old items)[at]
-  }
-
-  spec taken = worth(discount, (old items).map(priced => priced.item)) - result
-  claim result >= 0
-    and items.sum(priced => priced.net) == (old items).sum(priced => priced.net) - taken
-
-  // Some is left only if its units are all at 0.00.
-  claim if result > 0 {
-    every at in 0..items.size {
-      if is_earner[at] { items[at].net == 0 }
-    }
-  }
-
-  // What comes off is recorded under the discount's own kind and code.
-  claim every kind: DiscountKind, code: Text {
-    carried(items, kind, code)
-      == carried(old items, kind, code)
-        + (if discount.kind == kind and discount.code == code { taken } else { 0 })
-  }
-
-  claim every at in 0..items.size {
-    every share in items[at].shares {
-      (old items)[at].shares.has(share)
-        or (share.turn == turn and is_share_of(share, items[at].item, discount))
-    }
-  }
-
-  if discount.amount == 0 or not is_earner.has(true) { return 0 }
-
-  weights = cents_left(items, is_earner)
-  fitting = min(Usd(discount.amount), Usd.units(weights.sum()))
-  if fitting == 0 { return discount.amount }
-  amounts = fitting.split_by_weights(weights) else panic("an earner has a price")
-
-  for at, amount in amounts {
-    invariant every kind: DiscountKind, code: Text {
-      carried(items, kind, code)
-        == carried(old items, kind, code)
-          + (if discount.kind == kind and discount.code == code { amounts[..at].sum() } else { 0 })
-    }
-
-    if amount == 0 { continue }
-    items[at].take_off(Share { kind: discount.kind, code: discount.code, amount, turn })
-  }
-
-  discount.amount - fitting
-}
-
-// What's left to pay on each item that's marked, and 0 for the others.
-fn cents_left(items: [PricedItem], is_marked: [Bool]) -> List<Int> {
-  List.filled_by(items.size, at => if is_marked[at] { items[at].net.units } else { 0 })
-}
-
-fn positions_of(is_marked: [Bool]) -> List<Size> {
-  claim every at in result { at < is_marked.size and is_marked[at] }
-
-  var positions = List<Size>()
-  for at in 0..is_marked.size {
-    if is_marked[at] { positions.push(at) }
-  }
-
-  positions
-}
-
 spec fn marks_earners(is_earner: [Bool], items: [Item], discount: Discount) -> Bool {
   is_earner.size == items.size
     and (every at in 0..items.size {
@@ -288,41 +327,4 @@ spec fn marks_earners(is_earner: [Bool], items: [Item], discount: Discount) -> B
 
 spec fn covers(discount: Discount, item: Item) -> Bool {
   discount.earned_by.size == 0 or discount.earned_by.has(item.code)
-}
-
-// Picks a different unit for each code that the discount names. Of units with the same code, it
-// picks the one with the most left to pay, so that two coupons for two units go on one each.
-fn find_earners(items: [PricedItem], discount: Discount) -> List<Bool> {
-  claim marks_earners(result, items.map(priced => priced.item), discount)
-
-  var is_earner = List.filled(items.size, discount.earned_by.is_empty())
-  for code in discount.earned_by {
-    if dearest_unpicked(items, is_earner, code) is some(at) { is_earner[at] = true }
-  }
-
-  is_earner
-}
-
-fn dearest_unpicked(items: [PricedItem], is_picked: [Bool], code: Str) -> Size? {
-  require is_picked.size == items.size
-  claim if result is some(at) { at < items.size and items[at].item.code == code }
-  claim if result is none {
-    every at in 0..items.size { is_picked[at] or items[at].item.code != code }
-  }
-
-  var dearest: Size? = none
-  for at, priced in items {
-    if is_picked[at] or priced.item.code != code { continue }
-    if dearest is some(best) and items[best].net >= priced.net { continue }
-    dearest = at
-  }
-
-  dearest
-}
-
-fn PricedItem.take_off(edit self, take share: Share) {
-  proved require 0 < share.amount <= @net
-
-  @net -= share.amount
-  @shares.push(share)
 }

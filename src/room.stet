@@ -1,6 +1,7 @@
 // Makes room for a discount that doesn't fit, by splitting earlier ones unevenly among their items.
 part of discounts
 
+// How much more room is still needed.
 type Shortfall = Usd where it > 0
 
 // Moves some or all of the share at `share_at` from one item to another.
