@@ -292,7 +292,7 @@ test "earlier payments make a sale only where the basket has no other" {
   expect at_r1("{again}; RESTART") == ["R1#5 sold 3.00 at R1", "R1#5 recovered", "R1#7 cut_off"]
 }
 
-test "a stray void in a basket that's cut off again is reported only if that's the sale" {
+test "an unmatched void in a basket that's cut off again is reported only if that's the sale" {
   again = "{paid_and_cut_off}; RESUME R1#1; VOID B 1.00"
   expect at_r1("{again}; RESTART")
     == ["R1#5 sold 3.00 at R1", "R1#5 recovered", "R1#6 unmatched_void"]

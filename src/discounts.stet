@@ -1,5 +1,5 @@
 // Spreads a basket's discounts over the items that earned them.
-part room
+part room, stray_coupons
 
 import ./entry { Discount, DiscountKind, Item }
 import ./money { Amount, Usd }
@@ -24,7 +24,7 @@ type Excess = Usd where it > 0
 pub data Overage { kind: DiscountKind, code: Text, amount: Excess }
 
 // The overage is in the order of spreading, and any stray coupons come last.
-pub data Pricing { items: List<PricedItem>, overage: List<Overage> }
+pub type Pricing { pub readonly items: List<PricedItem>, pub readonly overage: List<Overage> }
 
 pub fn Pricing.subtotal(self) -> Usd {
   @items.sum(priced => priced.net) - @overage.sum(each => Usd(each.amount))
@@ -33,7 +33,8 @@ pub fn Pricing.subtotal(self) -> Usd {
 // The discounts are worth more than the items and the tax. `code` is that of one that doesn't fit.
 pub data TooLarge { code: Text }
 
-pub fn price_items(items: [Item], discounts: [Discount], tax: Amount) -> Pricing {
+// A discount with none of its items in the basket lapses here.
+fn price_items(items: [Item], discounts: [Discount], tax: Amount) -> Pricing {
   claim fails == (subtotal(items, discounts) + tax < 0)
   claim if succeeds { result.items.map(priced => priced.item) == items }
   claim if succeeds { carries(result.items, result.overage, discounts) }
@@ -50,23 +51,6 @@ pub fn price_items(items: [Item], discounts: [Discount], tax: Amount) -> Pricing
 
   if usual.subtotal() + tax < 0 { fail TooLarge { code: misfit.code } }
   usual
-}
-
-// A stray coupon has none of its items in the basket, so `price_items` lets it lapse. This is the
-// overage if the register took them all off anyway.
-pub fn stray_overage(items: [PricedItem], discounts: [Discount]) -> List<Overage> {
-  spec coupons = strays(items.map(priced => priced.item), discounts)
-  claim is_all_of(result, coupons)
-  claim result.sum(each => Usd(each.amount)) == coupons.sum(each => Usd(each.amount))
-
-  var overage = List<Overage>()
-  for discount in discounts {
-    if discount.kind != :coupon or discount.amount == 0 { continue }
-    if find_earners(items, discount).has(true) { continue }
-    overage.push(Overage { kind: :coupon, code: discount.code, amount: discount.amount })
-  }
-
-  overage
 }
 
 fn spread_in_order(items: [Item], discounts: [Discount]) -> Pricing {
@@ -237,38 +221,9 @@ pub spec fn carries(priced: [PricedItem], overage: [Overage], discounts: [Discou
     }
 }
 
-// The same, except that the overage then goes on with each stray coupon.
-pub spec fn carries_with_strays(
-  priced: [PricedItem],
-  overage: [Overage],
-  discounts: [Discount],
-) -> Bool {
-  coupons = strays(priced.map(each => each.item), discounts)
-  first = overage.size - coupons.size
-  first >= 0
-    and carries(priced, overage[..first], discounts)
-    and is_all_of(overage[first..], coupons)
-}
-
-// The overage is just these discounts, in full and in order.
-spec fn is_all_of(overage: [Overage], discounts: [Discount]) -> Bool {
-  overage.size == discounts.size and every at, each in overage {
-    each.kind == discounts[at].kind
-      and each.code == discounts[at].code
-      and Usd(each.amount) == Usd(discounts[at].amount)
-  }
-}
-
 // What the register asks for before tax, wherever the discounts fall.
 pub spec fn subtotal(items: [Item], discounts: [Discount]) -> Usd {
   items.sum(item => Usd(item.price)) - discounts.sum(each => worth(each, items))
-}
-
-// The coupons above 0.00 that have none of their items in the basket.
-pub spec fn strays(items: [Item], discounts: [Discount]) -> [Discount] {
-  discounts.filter(
-    each => each.kind == :coupon and each.amount > 0 and not items.any(item => covers(each, item))
-  )
 }
 
 spec fn carried(items: [PricedItem], kind: DiscountKind, code: Text) -> Usd {

@@ -79,16 +79,13 @@ pub fn Sale.of(
     == (basket.items.size > 0 and taken >= 0 and (taken == due or taken == due - strays))
 
   if basket.items.is_empty() { fail Refusal.no_items }
-  var pricing = discounts.price_items(basket.items, basket.discounts, basket.tax) catch e {
+  paid = tendered.payments.sum(each => each.payment.amount) - tendered.change
+  pricing = discounts.price_as_paid(basket.items, basket.discounts, basket.tax, paid) catch e {
     fail Refusal.discount_too_large(e.code)
   }
 
   total = pricing.subtotal() + basket.tax
-  paid = tendered.payments.sum(each => each.payment.amount) - tendered.change
-  if total != paid {
-    pricing.overage.append(discounts.stray_overage(pricing.items, basket.discounts))
-    if paid < 0 or pricing.subtotal() + basket.tax != paid { fail Refusal.unbalanced(total, paid) }
-  }
+  if total != paid { fail Refusal.unbalanced(total, paid) }
 
   register = if tendered.payments.last_where(each => each.payment.amount > 0) is some(last) {
     copy last.register
@@ -102,7 +99,7 @@ pub fn Sale.of(
     items: pricing.items,
     overage: pricing.overage,
     tax: basket.tax,
-    total: paid,
+    total,
     tendered,
     transaction_ids,
     basket: proof_only(basket),
