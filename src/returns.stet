@@ -211,35 +211,59 @@ fn choose_unit(sold: Sale, slip: ReturnSlip, gone: Set<Size>) -> Size? {
     }
   }
 
-  refunded_net = money.total(slip.refunds) - slip.tax
-  var nearest: Size? = none, highest: Size? = none
+  // Both searches start here, so that a long sale's units that are gone are passed over just once.
+  first = try first_unit_left(sold, slip.code, gone)
+  nearest_unit(sold, slip, gone, first) else highest_unit(sold, slip.code, gone, first)
+}
+
+fn first_unit_left(sold: Sale, code: Text, gone: Set<Size>) -> Size? {
+  claim if result is some(at) { is_left(at, sold, code, gone) }
+  claim every at in 0..(result else sold.items.size) { not is_left(at, sold, code, gone) }
+
   for at, priced in sold.items {
-    invariant if nearest is some(best) {
-      best < at and is_left(best, sold, slip.code, gone) and 0 < distance(best, sold, slip) <= 0.02
-    }
-
-    invariant every other in 0..at {
-      if is_left(other, sold, slip.code, gone) and distance(other, sold, slip) <= 0.02 {
-        nearest is some(best)
-          and (distance(best, sold, slip), best) <= (distance(other, sold, slip), other)
-      }
-    }
-
-    if priced.item.code != slip.code or gone.has(at) { continue }
-    gap = (priced.net - refunded_net).abs()
-    if gap == 0 { return at }
-    is_nearer = if nearest is some(best) {
-      gap < (sold.items[best].net - refunded_net).abs()
-    } else {
-      gap <= max_rounding
-    }
-
-    if is_nearer { nearest = at }
-    if highest is some(best) and sold.items[best].net >= priced.net { continue }
-    highest = at
+    if priced.item.code == code and not gone.has(at) { return at }
   }
 
-  nearest else highest
+  none
+}
+
+// Of the units that are left, the one that best fits the refund, if any is within rounding of it.
+fn nearest_unit(sold: Sale, slip: ReturnSlip, gone: Set<Size>, first: Size) -> Size? {
+  proved require first < sold.items.size
+  proved require every at in 0..first { not is_left(at, sold, slip.code, gone) }
+  claim is_nearest(result, sold.items.size, sold, slip, gone)
+
+  refunded_net = money.total(slip.refunds) - slip.tax
+  var nearest: Size? = none, gap_to_beat = max_rounding + 0.01
+  for at in first..sold.items.size {
+    invariant is_nearest(nearest, at, sold, slip, gone)
+    invariant gap_to_beat == if nearest is some(best) { distance(best, sold, slip) } else { 0.03 }
+
+    priced = sold.items[at]
+    gap = (priced.net - refunded_net).abs()
+    if gap >= gap_to_beat or priced.item.code != slip.code or gone.has(at) { continue }
+    if gap == 0 { return at }
+    nearest = at
+    gap_to_beat = gap
+  }
+
+  nearest
+}
+
+// Of the units that are left, the one with the highest net, and the earliest of a tie.
+fn highest_unit(sold: Sale, code: Text, gone: Set<Size>, first: Size) -> Size {
+  proved require is_left(first, sold, code, gone)
+  claim is_left(result, sold, code, gone)
+
+  var highest = first
+  for at in first..sold.items.size {
+    priced = sold.items[at]
+    if priced.net > sold.items[highest].net and priced.item.code == code and not gone.has(at) {
+      highest = at
+    }
+  }
+
+  highest
 }
 
 fn report_difference(line: ReturnLine, due: Usd, edit findings: List<Finding>) {
@@ -303,8 +327,29 @@ spec fn is_left(at: Size, sold: Sale, code: Text, gone: Set<Size>) -> Bool {
   at < sold.items.size and sold.items[at].item.code == code and not gone.has(at)
 }
 
+// Of the sale's first `count` units, `found` is the nearest within 0.02, and the earliest of a tie.
+spec fn is_nearest(
+  found: Size?,
+  count: Size,
+  sold: Sale,
+  slip: ReturnSlip,
+  gone: Set<Size>,
+) -> Bool {
+  (if found is some(best) { best < count and is_near(best, sold, slip, gone) })
+    and every at in 0..count {
+      if is_near(at, sold, slip, gone) {
+        found is some(best) and (distance(best, sold, slip), best) <= (distance(at, sold, slip), at)
+      }
+    }
+}
+
+spec fn is_near(at: Size, sold: Sale, slip: ReturnSlip, gone: Set<Size>) -> Bool {
+  is_left(at, sold, slip.code, gone) and distance(at, sold, slip) <= 0.02
+}
+
 spec fn distance(at: Size, sold: Sale, slip: ReturnSlip) -> Usd {
-  (sold.items[at].net + slip.tax - refunded(slip)).abs()
+  off = sold.items[at].net + slip.tax - refunded(slip)
+  if off < 0 { -off } else { off }
 }
 
 pub spec fn is_older(id: LineId, all_journals: [Journal]) -> Bool {
