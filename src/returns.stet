@@ -37,6 +37,10 @@ pub fn Return.is_checked(self) -> Bool { @unit is not none }
 // What earlier returns have taken back of one sale.
 data Returned { units: Set<Size> = Set(), tax: Usd = 0, total: Usd = 0 }
 
+// What becomes of a RETURN line. `made` is none if it's refused, and `issue` says why it's refused
+// or unchecked.
+data Verdict { made: Return? = none, issue: Issue? = none }
+
 // Returns those that count, by time, then register, then number.
 pub fn find(all_journals: [Journal], sales: [Sale], edit findings: List<Finding>) -> List<Return> {
   proved require all_journals.all_distinct(journal => journal.register)
@@ -60,27 +64,50 @@ pub fn find(all_journals: [Journal], sales: [Sale], edit findings: List<Finding>
     invariant all.sum(made => made.total) - money_reported(findings)
       == lines[..done].sum(each => refunded(each.slip)) - money_reported(old findings)
 
-    made = {
-      named = line.slip.transaction
-      if positions.get(named) is some(at) {
-        take_back(sales[at], line, edit returned.get_or_insert(sales[at].receipt.id, Returned {}))
-      } else if starts.get(named.register) is some(first) and first <= named.number {
-        fail Issue.no_sale_to_return(named)
-      } else {
-        findings.push(Finding { line: line.id, issue: :return_not_checked(named) })
-        unchecked(line)
-      }
-    } catch issue {
-      findings.push(Finding { line: line.id, issue })
-      report_difference(line, 0, edit findings)
-      continue
-    }
-
-    report_difference(line, made.total, edit findings)
-    all.push(made)
+    Verdict { made, issue } = judge(line, sales, positions, starts, edit returned)
+    if issue is some(reason) { findings.push(Finding { line: line.id, issue: reason }) }
+    report_difference(line, made?.total else 0, edit findings)
+    if take made is some(counted) { all.push(counted) }
   }
 
   all
+}
+
+// A return is checked against its sale if that's here, and goes unchecked if it's older than the
+// journals. `positions` is from `find_named_sales`, and `starts` from `first_numbers`.
+fn judge(
+  line: ReturnLine,
+  sales: [Sale],
+  positions: Map<LineId, Size>,
+  starts: Map<Text, LineNumber>,
+  edit returned: Map<LineId, Returned>,
+) -> Verdict {
+  proved require every sold in sales {
+    if returned.get(sold.receipt.id) is some(so_far) {
+      so_far.tax <= sold.tax and so_far.total <= sold.total
+    }
+  }
+
+  named = line.slip.transaction
+  if positions.get(named) is some(at) {
+    edit so_far = returned.get_or_insert(sales[at].receipt.id, Returned {})
+    made = take_back(sales[at], line, edit so_far) catch issue { return Verdict { issue } }
+    Verdict { made }
+  } else if starts.get(named.register) is some(first) and first <= named.number {
+    Verdict { issue: :no_sale_to_return(named) }
+  } else {
+    Verdict { made: unchecked(line), issue: :return_not_checked(named) }
+  }
+}
+
+// `counted` is the return's total, with any rounding, or 0.00 if it was refused.
+fn report_difference(line: ReturnLine, counted: Usd, edit findings: List<Finding>) {
+  claim money_reported(findings) == money_reported(old findings) + counted - refunded(line.slip)
+
+  owed = counted - money.total(line.slip.refunds)
+  if owed != 0 {
+    findings.push(Finding { line: line.id, issue: :wrong_refund(owed) })
+  }
 }
 
 fn return_lines(all_journals: [Journal]) -> List<ReturnLine> {
@@ -264,15 +291,6 @@ fn highest_unit(sold: Sale, code: Text, gone: Set<Size>, first: Size) -> Size {
   }
 
   highest
-}
-
-fn report_difference(line: ReturnLine, due: Usd, edit findings: List<Finding>) {
-  claim money_reported(findings) == money_reported(old findings) + due - refunded(line.slip)
-
-  owed = due - money.total(line.slip.refunds)
-  if owed != 0 {
-    findings.push(Finding { line: line.id, issue: :wrong_refund(owed) })
-  }
 }
 
 pub spec fn money_refunded(event: Event) -> Usd {
