@@ -16,7 +16,7 @@ pub data Books {
   returns: List<Return>,    // in order of time
   drawers: List<Drawer>,    // in order of register and line
   findings: List<Finding>,  // in order of register and line
-  unreadable: List<UnreadableLine>,
+  unreadable: List<UnreadableLine> = [],
 }
 
 // A finding or an unreadable line, in words.
@@ -26,19 +26,18 @@ pub fn rebuild(take collector: Collector) -> Books {
   var findings = List<Finding>()
   unreadable = copy collector.unreadable
   all_journals = collector.into_journals(edit findings)
-  from_journals(all_journals, findings, unreadable)
+  Books { ..from_journals(all_journals, findings), unreadable }
 }
 
 // A training line's number has already shown that no line is missing there, which is its only use.
-fn from_journals(
-  take all_journals: List<Journal>,
-  take findings: List<Finding>,
-  take unreadable: List<UnreadableLine>,
-) -> Books {
+//
+// This stands apart from `rebuild` so that `training_counts_for_nothing` can compare two calls of
+// it, and from `tally` so that the claims there needn't mention training.
+fn from_journals(take all_journals: List<Journal>, take findings: List<Finding>) -> Books {
   proved require money_reported(findings) == 0
   proved require all_journals.all_distinct(journal => journal.register)
 
-  tally(without_training(all_journals), findings, unreadable)
+  tally(without_training(all_journals), findings)
 }
 
 fn without_training(take all_journals: List<Journal>) -> List<Journal> {
@@ -57,7 +56,6 @@ pub proof fn training_counts_for_nothing(
   a: List<Journal>,
   b: List<Journal>,
   findings: List<Finding>,
-  unreadable: List<UnreadableLine>,
 ) {
   require money_reported(findings) == 0
   require a.size == b.size and a.all_distinct(journal => journal.register)
@@ -65,18 +63,13 @@ pub proof fn training_counts_for_nothing(
     a[at].register == b[at].register and real_lines(a[at].entries) == real_lines(b[at].entries)
   }
 
-  claim if from_journals(a, findings, unreadable) returns one
-      and from_journals(b, findings, unreadable) returns other {
+  claim if from_journals(a, findings) returns one and from_journals(b, findings) returns other {
     one == other
   }
 }
 
 // Works out the books from journals that have no training in them.
-fn tally(
-  all_journals: [Journal],
-  take findings: List<Finding>,
-  take unreadable: List<UnreadableLine>,
-) -> Books {
+fn tally(all_journals: [Journal], take findings: List<Finding>) -> Books {
   proved require money_reported(findings) == 0
   proved require all_journals.all_distinct(journal => journal.register)
 
@@ -110,7 +103,7 @@ fn tally(
   all_drawers = find_drawers(all_journals, edit findings)
 
   findings.sort_by(finding => finding.line)
-  Books { sales, returns: all_returns, drawers: all_drawers, findings, unreadable }
+  Books { sales, returns: all_returns, drawers: all_drawers, findings }
 }
 
 fn find_transactions(all_journals: [Journal], edit findings: List<Finding>) -> List<Transaction> {
