@@ -87,10 +87,10 @@ fn tally(all_journals: [Journal], take findings: List<Finding>) -> Books {
 
   // Every cent that the registers took and didn't hand back is in the sales, less the returns, or
   // is reported.
-  claim net_sales(result) + money_reported(result.findings) == money_kept(all_journals)
+  claim net_sales(result) + money_reported(result.findings) == kept_by_store(all_journals)
 
   // So the books only show no problems if the sales and returns explain all of it.
-  claim result.has_problems() or net_sales(result) == money_kept(all_journals)
+  claim result.has_problems() or net_sales(result) == kept_by_store(all_journals)
 
   // Every line that moves cash is in just one of the store's drawers.
   claim result.drawers.flat_map(drawer => drawer.lines) == drawer_lines(all_journals)
@@ -111,7 +111,7 @@ fn find_transactions(all_journals: [Journal], edit findings: List<Finding>) -> L
   claim every each in result { is_in(each, all_journals) }
   claim every id: LineId { result.count(each => each.id == id) <= 1 }
   claim result.sum(each => kept(each)) + money_reported(findings)
-    == basket_money(all_journals) + money_reported(old findings)
+    == kept_by_baskets(all_journals) + money_reported(old findings)
 
   var all = all_journals.flat_map(journal => transactions.cut(journal))
   prove all.sum(each => kept(each)) == all_journals.sum(
@@ -214,16 +214,17 @@ spec fn net_sales(books: Books) -> Usd {
 }
 
 // All that was paid, less all change and refunds, as the lines themselves give it.
-spec fn money_kept(all_journals: [Journal]) -> Usd {
-  basket_money(all_journals)
-    - all_journals.sum(journal => journal.entries.sum(line => returns.money_refunded(line.event)))
+spec fn kept_by_store(all_journals: [Journal]) -> Usd {
+  kept_by_baskets(all_journals) - all_journals.sum(
+    journal => journal.entries.sum(line => returns.refunded_by_return(line.event))
+  )
 }
 
 // The same, without the RETURN lines.
-spec fn basket_money(all_journals: [Journal]) -> Usd {
+spec fn kept_by_baskets(all_journals: [Journal]) -> Usd {
   all_journals.sum(journal => journal.entries.sum(line => transactions.money_taken(line.event)))
     - all_journals.sum(
-      journal => journal.entries.sum(line => post_voids.money_refunded(line.event))
+      journal => journal.entries.sum(line => post_voids.refunded_by_post_void(line.event))
     )
 }
 

@@ -10,7 +10,7 @@ pub fn apply(all_journals: [Journal], edit all: List<Transaction>, edit findings
   claim all.sum(each => kept(each)) + money_reported(findings)
     == (old all).sum(each => kept(each))
       + money_reported(old findings)
-      - all_journals.sum(journal => journal.entries.sum(line => money_refunded(line.event)))
+      - all_journals.sum(journal => journal.entries.sum(line => refunded_by_post_void(line.event)))
 
   claim all.size == old all.size
   claim every at, each in all {
@@ -40,6 +40,6 @@ pub fn apply(all_journals: [Journal], edit all: List<Transaction>, edit findings
   }
 }
 
-pub spec fn money_refunded(event: Event) -> Usd {
+pub spec fn refunded_by_post_void(event: Event) -> Usd {
   if event is :post_void(_, refunds) { refunds.sum(refund => Usd(refund.amount)) } else { 0 }
 }

@@ -50,7 +50,7 @@ pub fn find(all_journals: [Journal], sales: [Sale], edit findings: List<Finding>
 
   // Whatever the RETURN lines handed back is in a return's total, or is reported.
   claim result.sum(made => made.total) - money_reported(findings)
-    == all_journals.sum(journal => journal.entries.sum(line => money_refunded(line.event)))
+    == all_journals.sum(journal => journal.entries.sum(line => refunded_by_return(line.event)))
       - money_reported(old findings)
 
   lines = return_lines(all_journals)
@@ -112,7 +112,7 @@ fn report_difference(line: ReturnLine, counted: Usd, edit findings: List<Finding
 
 fn return_lines(all_journals: [Journal]) -> List<ReturnLine> {
   claim result.sum(line => refunded(line.slip))
-    == all_journals.sum(journal => journal.entries.sum(line => money_refunded(line.event)))
+    == all_journals.sum(journal => journal.entries.sum(line => refunded_by_return(line.event)))
 
   var lines = List<ReturnLine>()
   for journal in all_journals {
@@ -293,7 +293,7 @@ fn highest_unit(sold: Sale, code: Text, gone: Set<Size>, first: Size) -> Size {
   highest
 }
 
-pub spec fn money_refunded(event: Event) -> Usd {
+pub spec fn refunded_by_return(event: Event) -> Usd {
   if event is :take_back(slip) { refunded(slip.value) } else { 0 }
 }
 
