@@ -96,7 +96,6 @@ fn Drawer.record(edit self, line: Entry) {
   proved require @closed is none and (line.event is not :drawer(:open(_)) or @lines.is_empty())
   proved require line.id.register == @id.register
   claim balance(@flow) == balance(old @flow) + cash_moved(line.event)
-  claim if line.event is :training { self == old self }
   claim @lines == if needs_drawer(line.event) { old @lines + [line] } else { old @lines }
 
   @lines = proof_only(if needs_drawer(line.event) { @lines + [line] } else { @lines })

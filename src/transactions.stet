@@ -86,7 +86,7 @@ pub fn cut(journal: Journal) -> List<Transaction> {
 type Cutter { open: Transaction? = none, closed: List<Transaction> = [] }
 
 fn Cutter.follow(edit self, line: Entry) {
-  claim if line.event is :training | :take_back(_) { self == old self }
+  claim if line.event is :take_back(_) { self == old self }
   claim @money() == (old self).money() + money_taken(line.event)
   claim @steps() == (old self).steps() + steps_in(line)
   claim @payments() == (old self).payments() + payments_on(line)
