@@ -78,7 +78,7 @@ pub table BadLine | message: Str {
 }
 
 // Only a file's last line can lack an ending.
-pub fn parse(line: Str, has_ending: Bool = true) -> Entry {
+pub fn parse(line: Str, has_ending: Bool) -> Entry {
   // A line is training just if its event begins with that word, whatever comes after it.
   claim if succeeds {
     line.word_list().size >= 4

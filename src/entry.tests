@@ -1,7 +1,9 @@
-fn event_of(text: Str) -> Event { parse("2027-01-08T09:30:00 R1 17 {text}").event }
+fn whole(line: Str) -> Entry { parse(line, has_ending: true) }
+
+fn event_of(text: Str) -> Event { whole("2027-01-08T09:30:00 R1 17 {text}").event }
 
 test "a line has a time, a register, a number and an event" {
-  entry = parse("2027-01-08T09:30:00  R1\t017 BEGIN ")
+  entry = whole("2027-01-08T09:30:00  R1\t017 BEGIN ")
   expect entry.time == "2027-01-08T09:30:00"
   expect "{entry.id}" == "R1#17"
   expect entry.event == :begin
@@ -71,12 +73,12 @@ test "nothing is kept of a training line" {
 }
 
 test "a bad line says what's wrong with it" {
-  expect parse("2027-01-08T09:30:00 R1 17") fails :too_short
-  expect parse("2027-02-30T09:30:00 R1 17 END") fails :bad_time
-  expect parse("2027-01-08T09:30 R1 17 END") fails :bad_time
-  expect parse("2027-01-08T09:30:00 R#1 17 END") fails :bad_register
-  expect parse("2027-01-08T09:30:00 R1 -17 END") fails :bad_number
-  expect parse("2027-01-08T09:30:00 R1 9223372036854775808 END") fails :bad_number
+  expect whole("2027-01-08T09:30:00 R1 17") fails :too_short
+  expect whole("2027-02-30T09:30:00 R1 17 END") fails :bad_time
+  expect whole("2027-01-08T09:30 R1 17 END") fails :bad_time
+  expect whole("2027-01-08T09:30:00 R#1 17 END") fails :bad_register
+  expect whole("2027-01-08T09:30:00 R1 -17 END") fails :bad_number
+  expect whole("2027-01-08T09:30:00 R1 9223372036854775808 END") fails :bad_number
   expect event_of(each("EN", "END 4.99", "SCAN 1001")) fails :bad_event
   expect event_of("SCAN caf\u{e9} 4.99") fails :bad_code
   expect event_of("PAY cash 10.0") fails :bad_amount

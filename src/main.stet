@@ -51,6 +51,9 @@ fn each_line(path: Path, handle: fn([u8], Bool)) {
 fn next_line_size(edit reader: io.Reader) -> Size {
   loop {
     if reader.buffered().find_in(line_endings) is some(at) { return at }
+
+    // Each search starts from the line's beginning, so the buffer is doubled to keep a long line
+    // from taking quadratic time. With the 1, even an empty buffer grows unless the file has ended.
     seen = reader.buffered().size
     if reader.fill(2 * seen + 1) == seen { return seen }
   }
