@@ -329,7 +329,7 @@ test "a RESUME or a POSTVOID may name a later transaction" {
 test "an unreadable last line is reported, and marks no drawer" {
   books = books_of(journal("R1", "OPEN 10.00; DROP 1.0"))
   expect books.unreadable.size == 1
-  expect books.drawers.map(drawer => drawer.has_lost_lines) == [false]
+  expect books.drawers.map(drawer => drawer.is_in_doubt) == [false]
 }
 
 test "a restart between baskets changes nothing" {
@@ -386,7 +386,7 @@ fn figures(text: Str) -> List<Text> {
   books.sales.map(
     sold => "{sold.register} {sold.items.map(each => (each.item, each.shares))} {sold.tax} {sold.tendered}"
   )
-    + books.drawers.map(drawer => "{drawer.flow} {drawer.counted else -1} {drawer.has_lost_lines}")
+    + books.drawers.map(drawer => "{drawer.flow} {drawer.counted else -1} {drawer.is_in_doubt}")
     + books.findings.map(finding => "{finding.issue}")
 }
 

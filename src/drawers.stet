@@ -15,14 +15,16 @@ pub data CashFlow {
   dropped: Usd = 0,
 }
 
-// One drawer, from an OPEN to the next CLOSE or OPEN.
+// One drawer, from an OPEN to the next CLOSE or OPEN. It's in doubt if a line of its shift is lost,
+// or if it has no OPEN. Nothing shows whether that OPEN was lost or never written, and the float is
+// unknown either way, so the reports say of both that lines are missing.
 pub type Drawer {
   pub readonly id: LineId,
   pub readonly opened: LocalTime,
   pub readonly closed: LocalTime? = none,
   pub readonly flow: CashFlow = CashFlow {},
   pub readonly counted: Usd? = none,
-  pub readonly has_lost_lines: Bool = false,
+  pub readonly is_in_doubt: Bool = false,
   pub readonly lines: ProofOnly<List<Entry>> = proof_only([]),  // those that needed it
 }
   // A drawer holds the cash of its own lines, and they never run on into the next shift.
@@ -63,7 +65,7 @@ pub fn follow(journal: Journal, edit findings: List<Finding>) -> List<Drawer> {
     } else if not is_open {
       if not needs_drawer(line.event) { continue }
       findings.push(Finding { line: line.id, issue: :drawer_not_open })
-      drawers.push(Drawer { id: line.id, opened: line.time, has_lost_lines: true })
+      drawers.push(Drawer { id: line.id, opened: line.time, is_in_doubt: true })
     }
 
     spec before = drawers
@@ -112,7 +114,7 @@ fn Drawer.record(edit self, line: Entry) {
       @closed = line.time
       @counted = counted
     }
-    :lost(_) => @has_lost_lines = true
+    :lost(_) => @is_in_doubt = true
     :drawer(:no_sale)
       | :begin
       | :resume(_)

@@ -65,7 +65,7 @@ test "cash that's taken with no drawer open is reported, and doesn't go into a c
   books = books_of(
     journal("R1", "OPEN 10.00; CLOSE; BEGIN; SCAN A 3.00; PAY card 1.00; PAY cash 2.00; END")
   )
-  expect books.drawers.map(drawer => (drawer.expected(), drawer.has_lost_lines))
+  expect books.drawers.map(drawer => (drawer.expected(), drawer.is_in_doubt))
     == [(10.00, false), (2.00, true)]
   expect books.findings.map(finding => "{finding.line} {finding.issue}") == ["R1#6 drawer_not_open"]
 }
@@ -90,7 +90,7 @@ test "cash of 0.00 needs no drawer" {
 
 test "missing lines cast doubt on just their own drawer" {
   books = books_of(journal("R1", "OPEN 10.00; ?; CLOSE; OPEN 10.00"))
-  expect books.drawers.map(drawer => drawer.has_lost_lines) == [true, false]
+  expect books.drawers.map(drawer => drawer.is_in_doubt) == [true, false]
 }
 
 test "each shift's drawer has the cash of that shift, each kind under its own heading" {

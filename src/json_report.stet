@@ -25,7 +25,7 @@ data SaleRecord {
   register: Text,
   time: Text,
   items: List<ItemRecord>,
-  overage: List<ShareRecord>,
+  overage: List<DeductionRecord>,
   tax: Usd,
   total: Usd,
   payments: List<PaymentRecord>,
@@ -36,11 +36,13 @@ data ItemRecord {
   code: Text,
   description: Text,
   price: Usd,
-  discounts: List<ShareRecord>,
+  discounts: List<DeductionRecord>,
   net: Usd,
 }
 
-data ShareRecord { kind: DiscountKind, code: Text, amount: Usd }
+// An item's share of a discount, or a sale's overage.
+data DeductionRecord { kind: DiscountKind, code: Text, amount: Usd }
+
 data PaymentRecord { register: Text, tender: Tender, amount: Usd }
 
 data ReturnRecord {
@@ -68,7 +70,7 @@ data DrawerRecord {
   expected: Usd,
   counted: Usd?,
   over: Usd?,
-  has_lost_lines: Bool,
+  has_lost_lines: Bool,  // whether it's in doubt, which it also is with no OPEN
 }
 
 pub fn write(books: Books) -> Text {
@@ -99,7 +101,7 @@ fn sale_record(sold: Sale) -> SaleRecord {
     register: sold.register,
     time: sold.receipt.time,
     items: sold.items.map(priced => item_record(priced)),
-    overage: sold.overage.map(each => ShareRecord {
+    overage: sold.overage.map(each => DeductionRecord {
       kind: each.kind,
       code: each.code,
       amount: each.amount,
@@ -120,7 +122,7 @@ fn item_record(priced: PricedItem) -> ItemRecord {
     code: priced.item.code,
     description: priced.item.description,
     price: priced.item.price,
-    discounts: priced.shares.map(share => ShareRecord {
+    discounts: priced.shares.map(share => DeductionRecord {
       kind: share.kind,
       code: share.code,
       amount: share.amount,
@@ -161,7 +163,7 @@ fn drawer_record(drawer: Drawer) -> DrawerRecord {
     expected: drawer.expected(),
     counted: drawer.counted,
     over: drawer.over(),
-    has_lost_lines: drawer.has_lost_lines,
+    has_lost_lines: drawer.is_in_doubt,
   }
 }
 
@@ -217,5 +219,5 @@ spec fn shows_drawer(record: DrawerRecord, drawer: Drawer) -> Bool {
     } else {
       record.over is none
     })
-    and record.has_lost_lines == drawer.has_lost_lines
+    and record.has_lost_lines == drawer.is_in_doubt
 }

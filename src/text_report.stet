@@ -89,7 +89,7 @@ fn drawers_text(all: [Drawer]) -> Text {
       drawer.counted?.text() else "-",
       drawer.over()?.text() else "-",
     ]
-    if drawer.has_lost_lines { cells.push("(lines are missing)") }
+    if drawer.is_in_doubt { cells.push("(lines are missing)") }
     rows.push(cells)
   }
 
