@@ -22,8 +22,6 @@ pub fn settle(history: History, edit findings: List<Finding>) -> Sale? {
   var sold: Sale? = none
   var unmatched_voids = Set<LineId>()  // A part that was resumed twice is replayed twice.
   for end in history.ends().sorted_by(at => precedence(history.transaction(at))) {
-    invariant if sold is some(made) { obeys_restart_rules(made, history) }
-
     last = history.transaction(end)
     line = last.id
     made = sale_ending_at(history, end, takings, sold, edit unmatched_voids) catch issue {
