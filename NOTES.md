@@ -36,7 +36,6 @@ These are the rules that neither SPEC.md nor README.md gives.
 ### Baskets
 - A basket is no sale if it's empty, if it's still open when its journal ends or the next basket
   begins, or if one of its lines is missing or unreadable, even if the rest balances.
-- A sale counts at the last register that took money for it, or if none did, where it was finished.
 - A void that matches nothing is a problem, but the sale counts if it balances. It isn't reported in
   a basket that was canceled, never finished, or just noted as cut off with no payment of its own.
 - If a basket is resumed twice and paid for twice, a transaction with an END counts before one that a
@@ -47,8 +46,6 @@ These are the rules that neither SPEC.md nor README.md gives.
 - A canceled basket's refund has to equal what it took, but may be in another tender.
 
 ### Restarts
-- A basket that a restart cuts off needs a payment to be a sale, even if it's free, and all of its
-  transactions together must have kept at least its total.
 - Only a RESUME of the cut-off transaction carries its payments over. One that names an earlier
   suspension goes on without them, and a basket that's rung up afresh and paid for is a second sale.
 - A cut-off transaction that took no payment itself is the sale only if the basket has no other, and
@@ -86,9 +83,8 @@ These are the rules that neither SPEC.md nor README.md gives.
 - Of the sale's unreturned units with its code, a return takes the one whose net plus TAX is nearest
   to what was handed back, if that's within 0.02, or failing that, the highest net. Ties go to the
   earliest scanned.
-- Its tax is TAX, cut to what earlier returns have left of the sale's tax.
-- It may have rounding even if nothing was handed back. If its refund is a problem, it has none, and
-  counts at what's due.
+- A return may have rounding even if nothing was handed back. If its refund is a problem, it has
+  none, and counts at what's due.
 - Any money that a refused RETURN handed back is reported as too much. A RETURN is refused if a
   POSTVOID canceled its sale, even later.
 - An unchecked return's tax is the lesser of TAX and what was handed back, and its net is the rest.
